@@ -1,0 +1,139 @@
+// One town's days, at one word each.
+//
+// A day's word has a lane for each time, which holds how many minutes it is after the town's
+// earliest for that lane. A time that wasn't published leaves its lane unused, and all zeros.
+//
+// A day with a time that doesn't fit its lane is *wide*. Its minutes are kept in full in a second
+// list, and its word is `wide_tag` in the lowest byte, with its place in that list above.
+
+must not panic
+
+import ./lanes { Lane }
+import ./schedule { minutes_per_day }
+
+// Indonesian times move by up to about 70 minutes in a year. The rest of a lane is left empty, so
+// that an adjustment can be added without reaching the guard.
+const max_offset = 96
+
+// An unused lane with a value, which no packed day has.
+const wide_tag = 0x7f
+
+// Minutes since midnight, on a schedule's own date or the next.
+pub type Published = i16 where 0 <= it < 2 * minutes_per_day
+pub type Day = [Published?; lanes.count]
+
+type Earliest = [Published; lanes.count]
+
+pub type Days { earliest: Earliest, words: List<u64>, wide: List<Day> }
+  claim every word in @words { is_sound(word, @wide.size) }
+
+pub fn Days.pack(days: [Day]) -> Days {
+  claim result.size() == days.size
+  claim every index, day in days {
+    every lane in 0..8 { result.published(index, lane) == day[lane] }
+  }
+
+  earliest = earliest_times(days)
+  var words = List<u64>(), wide = List<Day>()
+  words.reserve(days.size)
+  for done, day in days {
+    invariant words.size == done and wide.size <= done
+    invariant every word in words { is_sound(word, wide.size) }
+    invariant every index in 0..done { holds(words[index], days[index], earliest, wide) }
+
+    if pack_day(day, earliest) is some(word) {
+      words.push(word)
+    } else {
+      words.push(wide_word(wide.size))
+      wide.push(day)
+    }
+  }
+
+  Days { earliest, words, wide }
+}
+
+pub fn Days.size(self) -> Size { @words.size }
+
+pub fn Days.published(self, index: Size, lane: Lane) -> Int? {
+  require index < @size()
+
+  word = @words[index]
+  if is_wide(word) { return Int(try @wide[wide_index(word)][lane]) }
+  if lanes.is_used(word, lane) { Int(@earliest[lane]) + lanes.value(word, lane) } else { none }
+}
+
+// Returns none if the day is wide.
+fn pack_day(day: Day, earliest: Earliest) -> u64? {
+  claim if result is some(word) {
+    not is_wide(word) and has_room(word) and packs(word, day, earliest)
+  }
+
+  var bytes = [u8(0); lanes.count]
+  for lane in 0..lanes.count {
+    minute = day[lane] else continue
+    offset = minute - earliest[lane]
+    if not (0 <= offset <= max_offset) { return none }
+    bytes[lane] = u8(lanes.guard + offset)
+  }
+
+  lanes.from_bytes(bytes)
+}
+
+fn earliest_times(days: [Day]) -> Earliest {
+  var earliest: Earliest = [0; lanes.count]
+  for lane in 0..lanes.count {
+    earliest[lane] = best_start(days.filter_map(day => day[lane]))
+  }
+
+  earliest
+}
+
+// Returns the minute that a lane should count from. That's the earliest, unless a later one lets
+// more days fit. Otherwise one stray early time would make all the other days wide.
+fn best_start(take minutes: List<Published>) -> Published {
+  var best = minutes.min() else return 0  // No day uses this lane.
+  if minutes.all(minute => minute - best <= max_offset) { return best }
+
+  minutes.sort()
+  var most_days = 0
+  for first, start in minutes {
+    days = minutes.partition_point(minute => minute - start <= max_offset) - first
+    if days > most_days { (best, most_days) = (start, days) }
+  }
+
+  best
+}
+
+fn wide_word(index: Size) -> u64 {
+  require index < 1 << 56
+  claim is_wide(result) and wide_index(result) == index
+
+  (u64(index) << 8) | wide_tag
+}
+
+inline fn is_wide(word: u64) -> Bool { lanes.byte(word, 0) == wide_tag }
+
+inline fn wide_index(word: u64) -> Size { Int(word >> 8) }
+
+// Whether a word is a wide day that exists, or a packed day with room for an adjustment.
+fn is_sound(word: u64, wide_days: Size) -> Bool {
+  if is_wide(word) { wide_index(word) < wide_days } else { has_room(word) }
+}
+
+fn has_room(word: u64) -> Bool {
+  every lane in 0..8 { lanes.value(word, lane) <= max_offset }
+}
+
+spec fn holds(word: u64, day: Day, earliest: Earliest, wide: [Day]) -> Bool {
+  if is_wide(word) { wide.get(wide_index(word)) == day } else { packs(word, day, earliest) }
+}
+
+spec fn packs(word: u64, day: Day, earliest: Earliest) -> Bool {
+  every lane in 0..8 {
+    if day[lane] is some(minute) {
+      lanes.is_used(word, lane) and minute == earliest[lane] + lanes.value(word, lane)
+    } else {
+      not lanes.is_used(word, lane)
+    }
+  }
+}

@@ -1,0 +1,51 @@
+// Jakarta's times on one day, all moved by the same number of minutes.
+fn day_moved_by(minutes: i16) -> Day {
+  var day: Day = [none; 8]
+  for lane, minute in [i16(253), 263, 342, 372, 723, 929, 1097, 1171] {
+    day[lane] = minute + minutes
+  }
+
+  day
+}
+
+fn expect_reads_back(days: [Day]) {
+  packed = Days.pack(days)
+  for index, day in days {
+    for lane in 0..8 {
+      expect packed.published(index, lane) == day[lane].map(minute => Int(minute))
+    }
+  }
+}
+
+test "the words, worked by hand" {
+  var without_imsak = day_moved_by(1)
+  without_imsak[0] = none
+  packed = Days.pack([
+    day_moved_by(5),
+    day_moved_by(0),
+    day_moved_by(200),
+    without_imsak,
+    day_moved_by(400),
+  ])
+  expect packed.earliest == [253, 263, 342, 372, 723, 929, 1097, 1171]
+  expect packed.words
+    == [0x8585_8585_8585_8585, 0x8080_8080_8080_8080, 0x7f, 0x8181_8181_8181_8100, 0x17f]
+}
+
+test "a lane holds 96 minutes, and one more makes the day wide" {
+  lane = each(0..8)
+  offset = each(i16(96), 97)
+  var late = day_moved_by(0)
+  late[lane] = day_moved_by(offset)[lane]
+  expect Days.pack([day_moved_by(0), late]).wide.size == offset - 96
+  expect_reads_back([day_moved_by(0), late])
+}
+
+test "one stray day, early or late, is the only one that takes extra space" {
+  var days = List.filled_by(60, i => day_moved_by(i16(i)))
+  days[30] = day_moved_by(each(i16(-200), 200))
+  expect Days.pack(days).wide == [days[30]]
+  expect_reads_back(days)
+}
+
+test "any days read back exactly" (days: List<Day>) { expect_reads_back(days) }
