@@ -8,8 +8,10 @@
 
 must not panic
 
+part adjusted
+
 import ./lanes { Lane }
-import ./schedule { minutes_per_day }
+import ./schedule { Adjustment, Minute, minutes_per_day }
 
 // Indonesian times move by up to about 70 minutes in a year. The rest of a lane is left empty, so
 // that an adjustment can be added without reaching the guard.
@@ -25,7 +27,7 @@ pub type Day = [Published?; lanes.count]
 type Earliest = [Published; lanes.count]
 
 pub type Days { earliest: Earliest, words: List<u64>, wide: List<Day> }
-  claim every word in @words { is_sound(word, @wide.size) }
+  claim every word in @words { is_sound(word, @earliest, @wide.size) }
 
 pub fn Days.pack(days: [Day]) -> Days {
   claim result.size() == days.size
@@ -38,7 +40,7 @@ pub fn Days.pack(days: [Day]) -> Days {
   words.reserve(days.size)
   for done, day in days {
     invariant words.size == done and wide.size <= done
-    invariant every word in words { is_sound(word, wide.size) }
+    invariant every word in words { is_sound(word, earliest, wide.size) }
     invariant every index in 0..done { holds(words[index], days[index], earliest, wide) }
 
     if pack_day(day, earliest) is some(word) {
@@ -56,6 +58,7 @@ pub fn Days.size(self) -> Size { @words.size }
 
 pub fn Days.published(self, index: Size, lane: Lane) -> Int? {
   require index < @size()
+  claim if result is some(minute) { 0 <= minute < 2 * minutes_per_day }
 
   word = @words[index]
   if is_wide(word) { return Int(try @wide[wide_index(word)][lane]) }
@@ -65,7 +68,7 @@ pub fn Days.published(self, index: Size, lane: Lane) -> Int? {
 // Returns none if the day is wide.
 fn pack_day(day: Day, earliest: Earliest) -> u64? {
   claim if result is some(word) {
-    not is_wide(word) and has_room(word) and packs(word, day, earliest)
+    not is_wide(word) and fits(word, earliest) and packs(word, day, earliest)
   }
 
   var bytes = [u8(0); lanes.count]
@@ -115,13 +118,17 @@ inline fn is_wide(word: u64) -> Bool { lanes.byte(word, 0) == wide_tag }
 
 inline fn wide_index(word: u64) -> Size { Int(word >> 8) }
 
-// Whether a word is a wide day that exists, or a packed day with room for an adjustment.
-fn is_sound(word: u64, wide_days: Size) -> Bool {
-  if is_wide(word) { wide_index(word) < wide_days } else { has_room(word) }
+// Whether a word is a wide day that exists, or a packed day that fits.
+fn is_sound(word: u64, earliest: Earliest, wide_days: Size) -> Bool {
+  if is_wide(word) { wide_index(word) < wide_days } else { fits(word, earliest) }
 }
 
-fn has_room(word: u64) -> Bool {
-  every lane in 0..8 { lanes.value(word, lane) <= max_offset }
+// Whether each lane holds a time that could be published, and has room for an adjustment.
+fn fits(word: u64, earliest: Earliest) -> Bool {
+  every lane in 0..8 {
+    lanes.value(word, lane) <= max_offset
+      and Int(earliest[lane]) + lanes.value(word, lane) < 2 * minutes_per_day
+  }
 }
 
 spec fn holds(word: u64, day: Day, earliest: Earliest, wide: [Day]) -> Bool {

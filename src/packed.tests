@@ -49,3 +49,34 @@ test "one stray day, early or late, is the only one that takes extra space" {
 }
 
 test "any days read back exactly" (days: List<Day>) { expect_reads_back(days) }
+
+test "an adjustment is split between its lane and its origin" {
+  adjusted = Adjusted(Days.pack([day_moved_by(0)]), [-2, 2, 0, 0, 0, 0, 31, 32])
+  expect adjusted.amounts == 0x001f_0000_0000_021e
+  expect adjusted.origins == [221, 263, 342, 372, 723, 929, 1097, 1203]
+}
+
+test "every adjustment is exact, on an empty lane, a full lane and a wide day" {
+  days = [day_moved_by(0), day_moved_by(96), day_moved_by(300)]
+  packed = Days.pack(days)
+  for shift in -1439..=1439 {
+    adjusted = Adjusted(packed, [shift; 8])
+    for index, day in days {
+      expect adjusted.minutes(index).map(minute => minute else 0)
+        == day.map(minute => Int(minute else 0) + shift)
+    }
+  }
+}
+
+test "the packed search agrees with a scan at every minute" {
+  var partial = day_moved_by(40)
+  (partial[0], partial[3]) = (none, none)
+  days = [day_moved_by(0), day_moved_by(96), day_moved_by(300), partial]
+  adjusted = Adjusted(Days.pack(days), [-40, -1, 0, 1, 2, 31, 32, 400])
+  index = each(0..4)
+  minutes = adjusted.minutes(index)
+  for start in -10..2000 {
+    expected = minutes.find_where(time => time is some(minute) and minute >= start)
+    expect adjusted.first_from(index, i16(start)).map(found => Int(found.0)) == expected
+  }
+}

@@ -81,3 +81,6 @@ pub fn Schedule.get(self, prayer: Prayer) -> ClockTime? {
     :isya => @isya
   }
 }
+
+// Minutes to add to a time, which is less than a day either way.
+pub type Adjustment = Int where -minutes_per_day < it < minutes_per_day
