@@ -1,0 +1,77 @@
+// Which dates a town has, and where each comes in its list of days.
+//
+// Dates are kept as runs of consecutive days, so a whole year takes one run and a gap takes no
+// space, however long it is.
+
+must not panic
+
+import time { DayNumber }
+
+// `start` is the position of the day `first`.
+data Run { first: DayNumber, last: DayNumber, start: Size } where first <= last
+
+fn Run.end(self) -> Int { @start + @last - @first + 1 }
+
+pub type Calendar { runs: List<Run> = [], pub readonly size: Size = 0 }
+  claim @size == if @runs.last() is some(run) { run.end() } else { 0 }
+  claim every run in @runs { run.end() <= @size }
+  claim every i, run in @runs {
+    if i == 0 {
+      run.start == 0
+    } else {
+      run.start == @runs[i - 1].end() and run.first > @runs[i - 1].last
+    }
+  }
+
+pub fn Calendar.new(days: [DayNumber]) -> Calendar {
+  require every i in 1..days.size { days[i - 1] < days[i] }
+  claim result.size == days.size
+
+  // A day is never found at another day's position, so one that's missing isn't found at all.
+  claim every day: Int {
+    if result.position(day) is some(position) { days[position] == day }
+  }
+
+  var runs = List<Run>()
+  for position, day in days {
+    invariant position == if runs.last() is some(run) { run.end() } else { 0 }
+    invariant if runs.last() is some(run) { run.last == days[position - 1] }
+    invariant every run in runs {
+      run.end() <= position
+        and every at in run.start..run.end() { days[at] == run.first + at - run.start }
+    }
+
+    if edit runs.last() is some(run) and run.last + 1 == day {
+      run.last = day
+    } else {
+      runs.push(Run { first: day, last: day, start: position })
+    }
+  }
+
+  Calendar { runs, size: days.size }
+}
+
+pub inline fn Calendar.position(self, day: Int) -> Size? {
+  claim if result is some(position) { position < @size }
+
+  run = try @runs.get(@runs.partition_point(each => each.last < day))
+  if run.first <= day { run.start + day - run.first } else { none }
+}
+
+// Lists the days in order.
+pub fn Calendar.days(self) -> List<DayNumber> {
+  claim result.size == @size
+
+  var days = List<DayNumber>()
+  for i, run in @runs {
+    invariant days.size == if i == 0 { 0 } else { @runs[i - 1].end() }
+
+    for day in run.first..run.last + 1 {
+      invariant days.size == run.start + day - run.first
+
+      days.push(day)
+    }
+  }
+
+  days
+}
