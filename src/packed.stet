@@ -56,7 +56,7 @@ pub fn Days.pack(days: [Day]) -> Days {
 
 pub fn Days.size(self) -> Size { @words.size }
 
-pub fn Days.published(self, index: Size, lane: Lane) -> Int? {
+pub fn Days.published(self, index: Size, lane: Lane) -> Minute? {
   require index < @size()
   claim if result is some(minute) { 0 <= minute < 2 * minutes_per_day }
 

@@ -1,0 +1,59 @@
+// The rule that each of a town's times is later than the one before, even on another day.
+
+must not panic
+
+import time { DayNumber }
+import ./lanes { Lane }
+import ./packed { Days, Shifts }
+import ./schedule { minutes_per_day }
+
+// Returns the first time that isn't later than the one before it, once `shifts` are added.
+pub fn first_misplaced(dates: [DayNumber], days: Days, shifts: Shifts) -> (DayNumber, Lane)? {
+  require dates.size == days.size()
+  claim (result is none) == is_ordered(dates, days, shifts)
+
+  var latest: Int? = none
+  spec var latest_at = 0
+  for at in 0..dates.size * lanes.count {
+    invariant is_ordered_before(dates, days, shifts, at)
+    invariant if latest is some(minute) {
+      0 <= latest_at < at and nth(dates, days, shifts, latest_at) == minute
+    }
+
+    invariant every earlier in 0..at {
+      if nth(dates, days, shifts, earlier) is some(minute) {
+        latest is some(most) and minute <= most
+      }
+    }
+
+    (index, lane) = (at / lanes.count, at % lanes.count)
+    published = days.published(index, lane) else continue
+    minute = dates[index] * minutes_per_day + published + shifts[lane]
+    if latest is some(previous) and minute <= previous { return (dates[index], lane) }
+    latest = minute
+    spec latest_at = at
+  }
+
+  none
+}
+
+pub spec fn is_ordered(dates: [DayNumber], days: Days, shifts: Shifts) -> Bool {
+  is_ordered_before(dates, days, shifts, 8 * dates.size)
+}
+
+spec fn is_ordered_before(dates: [DayNumber], days: Days, shifts: Shifts, end: Int) -> Bool {
+  every later in 0..end {
+    every earlier in 0..later {
+      if nth(dates, days, shifts, earlier) is some(a)
+          and nth(dates, days, shifts, later) is some(b) {
+        a < b
+      }
+    }
+  }
+}
+
+// The time at a place in the whole timetable, which has eight for each day, in minutes since 1970.
+spec fn nth(dates: [DayNumber], days: Days, shifts: Shifts, at: Int) -> Int? {
+  if at < 0 or at / 8 >= dates.size or at / 8 >= days.size() { return none }
+  1440 * dates[at / 8] + (try days.published(at / 8, at % 8)) + shifts[at % 8]
+}

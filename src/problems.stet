@@ -1,0 +1,38 @@
+// The ways in which a call can fail.
+
+import time { Date }
+import ./schedule { Prayer }
+
+// The answer depends on something that the timetable doesn't have.
+pub type Missing = | date(Date)
+
+Missing is Shown {
+  fn text(self) -> Text {
+    match self {
+      :date(date) => "the timetable has no times for {date}"
+    }
+  }
+}
+
+// A change to a town was refused, and none of it was made.
+pub data Refused { town: Text, reason: Reason }
+
+pub type Reason =
+  // This time wouldn't be later than the one before it.
+  | out_of_order(Date, Prayer)
+  // This published time is neither on its own date nor on the next.
+  | out_of_range(Date, Prayer)
+  // This date was given twice, with different times.
+  | conflicting_days(Date)
+
+Refused is Shown {
+  fn text(self) -> Text {
+    reason = match @reason {
+      :out_of_order(date, prayer) => "{prayer.name} on {date} wouldn't be after the time before it"
+      :out_of_range(date, prayer) => "{prayer.name} for {date} isn't on that date or the next"
+      :conflicting_days(date) => "{date} is given twice, with different times"
+    }
+
+    "{@town}: {reason}"
+  }
+}

@@ -1,0 +1,99 @@
+// One town's timetable, by date.
+
+import time { Date, DayNumber }
+import ./calendar { Calendar }
+import ./lanes
+import ./order
+import ./packed { Adjusted, Days, Shifts }
+import ./problems { Missing, Refused }
+import ./schedule { ClockTime, Minute, Prayer, Schedule }
+
+// Indonesia's time zones, none of which has daylight saving.
+pub table Zone | hours_from_utc: u8 {
+  wib          | 7
+  wita         | 8
+  wit          | 9
+}
+
+pub type Town {
+  pub readonly name: Text,
+  pub readonly zone: Zone,
+  calendar: Calendar,
+  times: Adjusted,
+}
+  claim @calendar.size == @times.days.size()
+
+// Packs a town's published schedules, which may come in any order and have gaps.
+pub fn Town.new(name: Str, zone: Zone, schedules: [Schedule]) -> Town fails Refused {
+  var dates = List<DayNumber>(), days = List<packed.Day>()
+  for schedule in schedules.sorted_by(each => each.date.day_number()) {
+    date = schedule.date.day_number()
+    day = to_day(name, schedule)
+    if dates.last() is some(previous) and date <= previous {
+      if days.last() == day { continue }
+      fail Refused { town: name, reason: :conflicting_days(schedule.date) }
+    }
+
+    dates.push(date)
+    days.push(day)
+  }
+
+  assemble(name, zone, Calendar(dates), Days.pack(days), [0; lanes.count])
+}
+
+// Every Town is made here, so that none can have its times out of order.
+fn assemble(
+  name: Str,
+  zone: Zone,
+  take calendar: Calendar,
+  take days: Days,
+  shifts: Shifts,
+) -> Town {
+  require calendar.size == days.size()
+
+  if order.first_misplaced(calendar.days(), days, shifts) is some((day, lane)) {
+    fail Refused { town: name, reason: :out_of_order(Date.from_day_number(day), Prayer.all[lane]) }
+  }
+
+  Town { name, zone, calendar, times: Adjusted(days, shifts) }
+}
+
+// Returns a date's times as the authority published them.
+pub fn Town.published(self, date: Date) -> Schedule fails Missing {
+  claim fails == (@calendar.position(date.day_number()) is none)
+
+  index = @calendar.position(date.day_number()) else fail :date(date)
+  to_schedule(date, lane => @times.days.published(index, lane))
+}
+
+// A prayer's lane is its position in Prayer.
+fn to_day(town: Str, schedule: Schedule) -> packed.Day {
+  var day: packed.Day = [none; lanes.count]
+  for lane, prayer in Prayer.all {
+    clock = schedule.get(prayer) else continue
+    day[lane] = packed.Published.of(i16(clock.since_midnight))
+      else fail Refused { town, reason: :out_of_range(schedule.date, prayer) }
+  }
+
+  day
+}
+
+inline fn to_schedule(date: Date, minute_in: fn(lanes.Lane) -> Minute?) -> Schedule {
+  Schedule {
+    date,
+    imsak: optional(minute_in(0)),
+    subuh: required(minute_in(1)),
+    terbit: optional(minute_in(2)),
+    dhuha: optional(minute_in(3)),
+    dzuhur: required(minute_in(4)),
+    ashar: required(minute_in(5)),
+    maghrib: required(minute_in(6)),
+    isya: required(minute_in(7)),
+  }
+}
+
+fn optional(minute: Minute?) -> ClockTime? { ClockTime { since_midnight: try minute } }
+
+fn required(minute: Minute?) -> ClockTime {
+  optional(minute) else panic("every stored day has the five prayers")
+}
