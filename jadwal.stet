@@ -13,6 +13,8 @@ pub type Minute = schedule.Minute
 pub type Prayer = schedule.Prayer
 pub type ClockTime = schedule.ClockTime
 pub type Schedule = schedule.Schedule
+pub type Adjustment = schedule.Adjustment
+pub type Adjustments = schedule.Adjustments
 
 pub type Zone = town.Zone
 pub type Town = town.Town

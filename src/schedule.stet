@@ -84,3 +84,27 @@ pub fn Schedule.get(self, prayer: Prayer) -> ClockTime? {
 
 // Minutes to add to a time, which is less than a day either way.
 pub type Adjustment = Int where -minutes_per_day < it < minutes_per_day
+
+pub data Adjustments {
+  imsak: Adjustment = 0,
+  subuh: Adjustment = 0,
+  terbit: Adjustment = 0,
+  dhuha: Adjustment = 0,
+  dzuhur: Adjustment = 0,
+  ashar: Adjustment = 0,
+  maghrib: Adjustment = 0,
+  isya: Adjustment = 0,
+}
+
+pub fn Adjustments.get(self, prayer: Prayer) -> Adjustment {
+  match prayer {
+    :imsak => @imsak
+    :subuh => @subuh
+    :terbit => @terbit
+    :dhuha => @dhuha
+    :dzuhur => @dzuhur
+    :ashar => @ashar
+    :maghrib => @maghrib
+    :isya => @isya
+  }
+}

@@ -6,7 +6,7 @@ import ./lanes
 import ./order
 import ./packed { Adjusted, Days, Shifts }
 import ./problems { Missing, Refused }
-import ./schedule { ClockTime, Minute, Prayer, Schedule }
+import ./schedule { Adjustments, ClockTime, Minute, Prayer, Schedule }
 
 // Indonesia's time zones, none of which has daylight saving.
 pub table Zone | hours_from_utc: u8 {
@@ -58,6 +58,31 @@ fn assemble(
   Town { name, zone, calendar, times: Adjusted(days, shifts) }
 }
 
+// Replaces the town's adjustments, which always count from the published times. They're refused if
+// they would put the times out of order on any stored date.
+pub fn Town.adjust(edit self, adjustments: Adjustments) fails Refused {
+  claim succeeds
+    == order.is_ordered((old @calendar).days(), old @times.days, to_shifts(adjustments))
+  claim if succeeds { @adjustments() == adjustments } else { identical(self, old self) }
+  claim @calendar == old @calendar and @times.days == old @times.days
+
+  self = assemble(@name, @zone, copy @calendar, copy @times.days, to_shifts(adjustments))
+}
+
+pub fn Town.adjustments(self) -> Adjustments {
+  [imsak, subuh, terbit, dhuha, dzuhur, ashar, maghrib, isya] = @times.shifts
+  Adjustments { imsak, subuh, terbit, dhuha, dzuhur, ashar, maghrib, isya }
+}
+
+// Returns a date's times with the town's adjustments.
+pub fn Town.schedule(self, date: Date) -> Schedule fails Missing {
+  claim fails == (@calendar.position(date.day_number()) is none)
+
+  index = @calendar.position(date.day_number()) else fail :date(date)
+  minutes = @times.minutes(index)
+  to_schedule(date, lane => minutes[lane])
+}
+
 // Returns a date's times as the authority published them.
 pub fn Town.published(self, date: Date) -> Schedule fails Missing {
   claim fails == (@calendar.position(date.day_number()) is none)
@@ -76,6 +101,11 @@ fn to_day(town: Str, schedule: Schedule) -> packed.Day {
   }
 
   day
+}
+
+fn to_shifts(adjustments: Adjustments) -> Shifts {
+  Adjustments { imsak, subuh, terbit, dhuha, dzuhur, ashar, maghrib, isya } = adjustments
+  [imsak, subuh, terbit, dhuha, dzuhur, ashar, maghrib, isya]
 }
 
 inline fn to_schedule(date: Date, minute_in: fn(lanes.Lane) -> Minute?) -> Schedule {
