@@ -18,6 +18,8 @@ pub type Adjustments = schedule.Adjustments
 
 pub type Zone = town.Zone
 pub type Town = town.Town
+pub type Event = town.Event
+pub type Countdown = town.Countdown
 
 pub type Missing = problems.Missing
 pub type Refused = problems.Refused

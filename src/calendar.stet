@@ -52,7 +52,7 @@ pub fn Calendar.new(days: [DayNumber]) -> Calendar {
 }
 
 pub inline fn Calendar.position(self, day: Int) -> Size? {
-  claim if result is some(position) { position < @size }
+  claim if result is some(position) { position < @size and DayNumber.of(day) is not none }
 
   run = try @runs.get(@runs.partition_point(each => each.last < day))
   if run.first <= day { run.start + day - run.first } else { none }

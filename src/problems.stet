@@ -4,12 +4,16 @@ import time { Date }
 import ./schedule { Prayer }
 
 // The answer depends on something that the timetable doesn't have.
-pub type Missing = | date(Date)
+pub type Missing =
+  | date(Date)
+  // The date that's needed isn't in the years 0 to 9999, so the clock is probably wrong.
+  | outside_calendar
 
 Missing is Shown {
   fn text(self) -> Text {
     match self {
       :date(date) => "the timetable has no times for {date}"
+      :outside_calendar => "the date is outside the years 0 to 9999"
     }
   }
 }

@@ -1,12 +1,14 @@
 // One town's timetable, by date.
 
+part upcoming
+
 import time { Date, DayNumber }
 import ./calendar { Calendar }
 import ./lanes
 import ./order
 import ./packed { Adjusted, Days, Shifts }
 import ./problems { Missing, Refused }
-import ./schedule { Adjustments, ClockTime, Minute, Prayer, Schedule }
+import ./schedule { Adjustments, ClockTime, Minute, Prayer, Schedule, minutes_per_day }
 
 // Indonesia's time zones, none of which has daylight saving.
 pub table Zone | hours_from_utc: u8 {
@@ -20,8 +22,14 @@ pub type Town {
   pub readonly zone: Zone,
   calendar: Calendar,
   times: Adjusted,
+  reach: Reach,
 }
   claim @calendar.size == @times.days.size()
+
+// The minutes around a date's midnight in which that date matters. That's the date itself, and more
+// if any of the town's times cross midnight. It says when a missing date has to be reported.
+data Reach { first: Minute = 0, last: Minute = minutes_per_day - 1 }
+  where first <= 0 and last >= minutes_per_day - 1
 
 // Packs a town's published schedules, which may come in any order and have gaps.
 pub fn Town.new(name: Str, zone: Zone, schedules: [Schedule]) -> Town fails Refused {
@@ -55,7 +63,20 @@ fn assemble(
     fail Refused { town: name, reason: :out_of_order(Date.from_day_number(day), Prayer.all[lane]) }
   }
 
-  Town { name, zone, calendar, times: Adjusted(days, shifts) }
+  times = Adjusted(days, shifts)
+  Town { name, zone, calendar, reach: reach_of(times), times }
+}
+
+fn reach_of(times: Adjusted) -> Reach {
+  var reach = Reach {}
+  for index in 0..times.days.size() {
+    for stored in times.minutes(index) {
+      minute = stored else continue
+      reach = Reach { first: min(reach.first, minute), last: max(reach.last, minute) }
+    }
+  }
+
+  reach
 }
 
 // Replaces the town's adjustments, which always count from the published times. They're refused if

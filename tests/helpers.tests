@@ -20,3 +20,8 @@ pub fn ordinary_day(day: Int) -> Schedule {
     isya: clock("19:31"),
   }
 }
+
+// The moment at which clocks in Jakarta show a time such as 04:13:00.
+pub fn wib(day: Int, text: Str) -> Moment {
+  time.parse("{january(day)}T{text}+07:00") else panic("that's a moment")
+}

@@ -1,0 +1,72 @@
+// Finds what comes next. Here a *local minute* counts from the start of 1970 on the town's clock.
+
+part of town
+
+// One of a town's times, with its adjustment. `date` is the date of the schedule that it's in.
+pub data Event { prayer: Prayer, date: Date, time: ClockTime, at: Moment }
+
+pub data Countdown { event: Event, remaining: Duration }
+
+// Returns the first time that's after `now`. It fails if the town's present date is missing, or
+// another date that could hold that time. It never skips a gap.
+pub fn Town.next(self, now: Moment) -> Event fails Missing {
+  claim if succeeds { result.at > now }
+
+  present = @local_minute(now)
+  start = present + 1
+  var day = min(present.floor_div(minutes_per_day), @first_day_reaching(start))
+  loop {
+    decreases start + 2 * minutes_per_day - day * minutes_per_day
+
+    index = @index_of(day)
+    if @times.first_from(index, i16(start - day * minutes_per_day)) is some((lane, minute)) {
+      return @event(day, Prayer.all[lane], minute)
+    }
+
+    if start - day * minutes_per_day <= -minutes_per_day { panic("every stored day has a time") }
+    day += 1
+  }
+}
+
+// Returns what `next` does, and how long there is to wait for it.
+pub fn Town.countdown(self, now: Moment) -> Countdown fails Missing {
+  claim if succeeds {
+    result.remaining > 0s and now + result.remaining == result.event.at
+  }
+
+  event = @next(now)
+  Countdown { event, remaining: event.at - now }
+}
+
+// Returns the town's own date at a moment, whatever zone the phone is in.
+pub fn Town.date_at(self, moment: Moment) -> Date fails Missing {
+  date_of(@local_minute(moment).floor_div(minutes_per_day))
+}
+
+inline fn Town.local_minute(self, moment: Moment) -> Int {
+  moment.micros().floor_div(60_000_000) + @zone.minutes_from_utc()
+}
+
+fn Zone.minutes_from_utc(self) -> Int { 60 * Int(@hours_from_utc) }
+
+// Returns the first day that could have a time at this local minute or later.
+inline fn Town.first_day_reaching(self, minute: Int) -> Int {
+  (minute - @reach.last).ceil_div(minutes_per_day)
+}
+
+inline fn Town.index_of(self, day: Int) -> Size {
+  @calendar.position(day) else fail Missing.date(date_of(day))
+}
+
+inline fn Town.event(self, day: DayNumber, prayer: Prayer, minute: Minute) -> Event {
+  Event {
+    prayer,
+    date: Date.from_day_number(day),
+    time: ClockTime { since_midnight: minute },
+    at: Moment.from_seconds(60 * (day * minutes_per_day + minute - @zone.minutes_from_utc())),
+  }
+}
+
+fn date_of(day: Int) -> Date {
+  Date.from_day_number(DayNumber.of(day) else fail Missing.outside_calendar)
+}

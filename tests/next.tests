@@ -1,0 +1,72 @@
+import jadwal { Adjustments, Event, Prayer, Schedule, Town, Zone }
+import ./helpers { clock, january, ordinary_day, wib }
+
+fn jakarta() -> Town {
+  Town("Jakarta", :wib, [
+    ordinary_day(0),
+    Schedule { ..ordinary_day(1), imsak: clock("04:14") },
+    ordinary_day(3),
+  ])
+}
+
+test "a time is next until the instant that it comes" {
+  maghrib = wib(1, "18:17:00")
+  countdown = jakarta().countdown(maghrib - 1us)
+  expect countdown.event
+    == Event { prayer: :maghrib, date: january(1), time: clock("18:17"), at: maghrib }
+  expect countdown.remaining == 1us
+  expect jakarta().next(maghrib).prayer == :isya
+}
+
+test "after isya on New Year's Eve, the countdown is to the next day's own imsak" {
+  countdown = jakarta().countdown(wib(0, "23:30:15"))
+  expect countdown.event.date == january(1) and countdown.event.prayer == :imsak
+  expect countdown.remaining == 4h + 43m + 45s
+}
+
+test "a missing date is reported, and never skipped" {
+  (now, missing) = each(
+    (wib(1, "19:31:00"), 2),
+    (wib(2, "23:59:59"), 2),
+    (wib(-1, "23:59:59"), -1),
+    (wib(3, "20:00:00"), 4),
+  )
+  expect jakarta().next(now) fails :date(date) and date == january(missing)
+}
+
+test "the day after a gap works from its midnight" {
+  expect jakarta().next(wib(3, "00:00:00")).at == wib(3, "04:13:00")
+}
+
+test "a town keeps its own zone's clock" {
+  (zone, prayer, day) = each((Zone.wib, Prayer.ashar, 1), (:wita, :maghrib, 2), (:wit, :maghrib, 2))
+  town = Town("Anywhere", zone, [ordinary_day(1)])
+  expect town.next(wib(1, "15:00:00")).prayer == prayer
+  expect town.date_at(wib(1, "23:00:00")) == january(day)
+}
+
+test "an isya that has crossed midnight is still next" {
+  var town = jakarta()
+  town.adjust(Adjustments { isya: 279 })
+  event = town.next(wib(1, "00:05:00"))
+  expect event
+    == Event { prayer: :isya, date: january(0), time: clock("00:10+1"), at: wib(1, "00:10:00") }
+  expect town.next(wib(2, "00:05:00")).date == january(1)
+
+  // The 2nd is missing, and its isya might not have come yet.
+  expect town.next(wib(3, "00:09:59")) fails :date(date) and date == january(2)
+  expect town.next(wib(3, "00:10:00")).prayer == :imsak
+}
+
+test "an imsak that has crossed midnight doesn't come twice" {
+  var town = jakarta()
+  town.adjust(Adjustments { imsak: -264 })
+  expect town.next(wib(0, "23:49:00")).at == wib(0, "23:50:00")
+  expect town.next(wib(0, "23:50:00")).at == wib(1, "04:23:00")
+}
+
+test "a clock that's thousands of years out is reported" {
+  now = Moment.from_seconds(each(-576_460_752_303, 576_460_752_303))
+  expect jakarta().countdown(now) fails :outside_calendar
+  expect jakarta().date_at(now) fails :outside_calendar
+}
