@@ -20,6 +20,8 @@ pub type Zone = town.Zone
 pub type Town = town.Town
 pub type Event = town.Event
 pub type Countdown = town.Countdown
+pub type Reminder = town.Reminder
+pub type Alarm = town.Alarm
 
 pub type Missing = problems.Missing
 pub type Refused = problems.Refused

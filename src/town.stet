@@ -1,6 +1,6 @@
 // One town's timetable, by date.
 
-part upcoming
+part upcoming, reminders
 
 import time { Date, DayNumber }
 import ./calendar { Calendar }

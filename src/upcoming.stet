@@ -44,7 +44,7 @@ pub fn Town.date_at(self, moment: Moment) -> Date fails Missing {
 }
 
 inline fn Town.local_minute(self, moment: Moment) -> Int {
-  moment.micros().floor_div(60_000_000) + @zone.minutes_from_utc()
+  moment.micros().floor_div(micros_per_minute) + @zone.minutes_from_utc()
 }
 
 fn Zone.minutes_from_utc(self) -> Int { 60 * Int(@hours_from_utc) }

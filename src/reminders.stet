@@ -1,0 +1,106 @@
+// Works out when reminders are due. Instants here are microseconds since 1970, since arithmetic on
+// Moments is clamped at the ends of their range, which could hide a date that's missing.
+
+part of town
+
+const micros_per_minute = 60_000_000
+
+// Asks for an alarm each day, some time before a prayer. If `before` is negative, it comes after.
+pub data Reminder { prayer: Prayer, before: Duration = 0s }
+
+pub data Alarm { at: Moment, reminder: Reminder, event: Event }
+
+// Returns the alarms at or after `from` and before `until`, earliest first. So if each window
+// starts where the last one ended, no alarm is lost or repeated. It fails if a missing date could
+// have an alarm in the window.
+pub fn Town.alarms(self, reminders: [Reminder], from: Moment, until: Moment) -> List<Alarm>
+    fails Missing {
+  claim if succeeds {
+    every alarm in result { alarm.is_due(from.micros(), until.micros()) }
+  }
+
+  @alarms_between(reminders, from.micros(), until.micros())
+}
+
+// Returns the first alarm after `now`, and any others at that same moment. The list is only empty
+// if there are no reminders. It fails if a missing date could have an alarm as soon as those.
+pub fn Town.next_alarms(self, reminders: [Reminder], now: Moment) -> List<Alarm> fails Missing {
+  claim if succeeds {
+    every alarm in result { alarm.at > now }
+  }
+
+  from = now.micros() + 1
+  soonest = reminders.map(reminder => @quiet_until(reminder, from)).min() else return []
+  @alarms_between(reminders, from, soonest + 1)
+}
+
+// Wide enough for any Moment that's been moved by any Duration.
+type Instant = Int where -(1 << 61) <= it <= 1 << 61
+
+fn Town.alarms_between(self, reminders: [Reminder], from: Instant, until: Instant) -> List<Alarm> {
+  claim if succeeds {
+    every alarm in result { alarm.is_due(from, until) }
+  }
+
+  var alarms = List<Alarm>()
+  for reminder in reminders {
+    start = @first_minute_from(from + reminder.before.micros())
+    end = @first_minute_from(until + reminder.before.micros())
+    if start >= end { continue }
+
+    last_day = (end - 1 - @reach.first).floor_div(minutes_per_day)
+    for day in @first_day_reaching(start)..last_day + 1 {
+      minute = @times.minutes(@index_of(day))[Int(reminder.prayer)] else continue
+      if start <= day * minutes_per_day + minute < end {
+        event = @event(day, reminder.prayer, minute)
+        at = Moment.checked_from_micros(event.at.micros() - reminder.before.micros())
+          else fail Missing.outside_calendar
+        alarms.push(Alarm { at, reminder, event })
+      }
+    }
+  }
+
+  alarms.sort_by(alarm => alarm.at)
+  alarms
+}
+
+// Returns the first instant, at or after `from`, at which a reminder is due or a missing date could
+// make it due.
+fn Town.quiet_until(self, reminder: Reminder, from: Instant) -> Int {
+  require from.abs() <= (1 << 59) + 1
+  claim result.abs() < 1 << 61
+
+  start = @first_minute_from(from + reminder.before.micros())
+  found = @first_possible_minute(reminder.prayer, start)
+  (found - @zone.minutes_from_utc()) * micros_per_minute - reminder.before.micros()
+}
+
+fn Town.first_possible_minute(self, prayer: Prayer, start: Int) -> Int {
+  require start.abs() < 1 << 40
+  claim start <= result <= max(start, 1 << 32)
+
+  var day = @first_day_reaching(start)
+  while @calendar.position(day) is some(index) {
+    decreases (1 << 32) - day
+
+    if @times.minutes(index)[Int(prayer)] is some(minute)
+        and day * minutes_per_day + minute >= start {
+      return day * minutes_per_day + minute
+    }
+
+    day += 1
+  }
+
+  max(start, day * minutes_per_day + @reach.first)
+}
+
+// Returns the first local minute that begins at an instant or after it.
+fn Town.first_minute_from(self, micros: Int) -> Int {
+  micros.ceil_div(micros_per_minute) + @zone.minutes_from_utc()
+}
+
+spec fn Alarm.is_due(self, from: Int, until: Int) -> Bool {
+  from <= @at.micros() < until
+    and @event.at - @at == @reminder.before
+    and @event.prayer == @reminder.prayer
+}
