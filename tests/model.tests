@@ -1,0 +1,147 @@
+// Compares Town with the plain version, on made-up timetables that have gaps, unpublished times,
+// wide days and times that cross midnight.
+
+import jadwal {
+  Adjustment, Adjustments, ClockTime, Prayer, Refused, Reminder, Schedule, Town, Zone,
+}
+import random
+import time { Date }
+import ./plain { PlainTown }
+
+// The dates are around the start of 1970, where a division that rounded toward 0 would show.
+fn random_schedules(edit rng: random.Rng) -> List<Schedule> {
+  spread = [20, 97, 110, 170][rng.below(4)]
+  first = [0, 100, 300][rng.below(3)]
+  var schedules = List<Schedule>()
+  for day in -4..4 {
+    if rng.below(6) == 0 { continue }
+    times = List.filled_by(8, lane => ClockTime {
+      since_midnight: first + 170 * lane + rng.below(spread),
+    })
+
+    schedules.push(Schedule {
+      date: Date.from_day_number(day),
+      imsak: if rng.below(4) > 0 { times[0] } else { none },
+      subuh: times[1],
+      terbit: if rng.below(4) > 0 { times[2] } else { none },
+      dhuha: if rng.below(4) > 0 { times[3] } else { none },
+      dzuhur: times[4],
+      ashar: times[5],
+      maghrib: times[6],
+      isya: times[7],
+    })
+  }
+
+  schedules
+}
+
+fn random_adjustments(edit rng: random.Rng) -> Adjustments {
+  shared = [0, rng.below(2601) - 1300][rng.below(2)]
+  spread = [3, 40, 130][rng.below(3)]
+  [imsak, subuh, terbit, dhuha, dzuhur, ashar, maghrib, isya] =
+    List.filled_by(8, _ => shared + rng.below(2 * spread) - spread) else panic("there are eight")
+  Adjustments { imsak, subuh, terbit, dhuha, dzuhur, ashar, maghrib, isya }
+}
+
+fn random_towns(edit rng: random.Rng) -> (Town, PlainTown) {
+  (zone, offset) = [(Zone.wib, 7h), (Zone.wita, 8h), (Zone.wit, 9h)][rng.below(3)]
+  schedules = random_schedules(edit rng)
+  var town = Town("Anywhere", zone, schedules.reversed())
+  var plain = PlainTown(schedules, offset, Adjustments {})
+  for _ in 0..2 {
+    adjustments = random_adjustments(edit rng)
+    adjusted = PlainTown(schedules, offset, adjustments)
+    if adjusted.is_ordered() {
+      town.adjust(adjustments)
+      plain = adjusted
+    } else {
+      expect town.adjust(adjustments) fails Refused { reason: :out_of_order(_, _), .. }
+    }
+  }
+
+  for schedule in schedules { expect town.published(schedule.date) == schedule }
+  (town, plain)
+}
+
+// Half of these are on one of the edges, or a microsecond to either side.
+fn random_moment(edit rng: random.Rng, edges: [Moment]) -> Moment {
+  if rng.below(2) == 0 and rng.choice(edges) is some(edge) {
+    return edge + 1us * (rng.below(3) - 1)
+  }
+
+  Moment.from_seconds(rng.below(12 * 86_400) - 6 * 86_400)
+}
+
+fn midnights(plain: PlainTown) -> List<Moment> {
+  List.filled_by(11, day => Moment.epoch() + 24h * (day - 5) - plain.offset)
+}
+
+test "schedules agree with the plain version" (seed: u32) {
+  var rng = random.new(seed)
+  (town, plain) = random_towns(edit rng)
+  for day in -5..5 {
+    date = Date.from_day_number(day)
+    if not plain.dates.has(date) {
+      expect town.schedule(date) fails :date(missing) and missing == date
+      continue
+    }
+
+    for prayer in Prayer.all {
+      event = plain.events.first_where(each => each.date == date and each.prayer == prayer)
+      expect town.schedule(date).get(prayer) == event?.time
+    }
+  }
+}
+
+test "the next time agrees with the plain version" (seed: u32) {
+  var rng = random.new(seed)
+  (town, plain) = random_towns(edit rng)
+  edges = plain.events.map(event => event.at) + midnights(plain)
+  for _ in 0..40 {
+    now = random_moment(edit rng, edges)
+
+    // The answer needs each date from the first that's still open to that of the next time.
+    today = time.date(now + plain.offset)
+    first = (plain.missing_between(now + 1us, now + 1m) + [today]).min() else today
+    last = plain.next(now)?.date else Date.from_day_number(10)
+    if first.through(last).first_where(date => not plain.dates.has(date)) is some(missing) {
+      expect town.next(now) fails :date(date) and date == missing
+    } else {
+      expect town.next(now) == plain.next(now)
+    }
+  }
+}
+
+test "alarms agree with the plain version" (seed: u32) {
+  var rng = random.new(seed)
+  (town, plain) = random_towns(edit rng)
+  for _ in 0..10 {
+    reminders = List.filled_by(1 + rng.below(3), _ => Reminder {
+      prayer: Prayer.all[rng.below(8)],
+      before: [0s, 10m, 90s, -15m, 6h, -6h, 30h][rng.below(7)],
+    })
+
+    all = plain.alarms(reminders)
+    edges = all.map(alarm => alarm.at) + midnights(plain)
+    from = random_moment(edit rng, edges)
+    until = [from + 1h, from + 24h, random_moment(edit rng, edges)][rng.below(3)]
+    missing = missing_for(plain, reminders, from, until - 1us)
+    if missing.is_empty() {
+      expect town.alarms(reminders, from, until) == all.filter(alarm => from <= alarm.at < until)
+    } else {
+      expect town.alarms(reminders, from, until) fails :date(date) and missing.has(date)
+    }
+
+    soonest = all.first_where(alarm => alarm.at > from)?.at else (from + 360h)
+    needed = missing_for(plain, reminders, from + 1us, soonest)
+    if needed.is_empty() {
+      expect town.next_alarms(reminders, from) == all.filter(alarm => alarm.at == soonest)
+    } else {
+      expect town.next_alarms(reminders, from) fails :date(date) and needed.has(date)
+    }
+  }
+}
+
+fn missing_for(plain: PlainTown, reminders: [Reminder], first: Moment, last: Moment) -> List<Date> {
+  reminders.flat_map(each => plain.missing_between(first + each.before, last + each.before))
+}

@@ -1,0 +1,64 @@
+// A plain version of a town, written from the spec. It keeps whole schedules and scans them, and
+// calls none of the package's functions.
+
+import jadwal { Adjustments, Alarm, ClockTime, Event, Prayer, Reminder, Schedule }
+import time { Date }
+
+pub data PlainTown { dates: List<Date>, events: List<Event>, offset: Duration }
+
+// The schedules have to be in order of date.
+pub fn PlainTown.new(schedules: [Schedule], offset: Duration, moves: Adjustments) -> PlainTown {
+  var events = List<Event>()
+  for day in schedules {
+    rows: [(Prayer, ClockTime?, Int); 8] = [
+      (:imsak, day.imsak, moves.imsak),
+      (:subuh, day.subuh, moves.subuh),
+      (:terbit, day.terbit, moves.terbit),
+      (:dhuha, day.dhuha, moves.dhuha),
+      (:dzuhur, day.dzuhur, moves.dzuhur),
+      (:ashar, day.ashar, moves.ashar),
+      (:maghrib, day.maghrib, moves.maghrib),
+      (:isya, day.isya, moves.isya),
+    ]
+
+    for (prayer, published, move) in rows {
+      clock = published else continue
+      since_midnight = clock.since_midnight + move
+      at = day.date.start_of_day() + 1m * since_midnight - offset
+      events.push(Event { prayer, date: day.date, time: ClockTime { since_midnight }, at })
+    }
+  }
+
+  PlainTown { dates: schedules.map(day => day.date), events, offset }
+}
+
+pub fn PlainTown.is_ordered(self) -> Bool {
+  every i in 1..@events.size { @events[i - 1].at < @events[i].at }
+}
+
+pub fn PlainTown.next(self, now: Moment) -> Event? { @events.first_where(event => event.at > now) }
+
+// Every alarm in the timetable, earliest first.
+pub fn PlainTown.alarms(self, reminders: [Reminder]) -> List<Alarm> {
+  var alarms = List<Alarm>()
+  for reminder in reminders {
+    for event in @events.filter(each => each.prayer == reminder.prayer) {
+      alarms.push(Alarm { at: event.at - reminder.before, reminder, event })
+    }
+  }
+
+  alarms.sorted_by(alarm => alarm.at)
+}
+
+// The missing dates that could have a time from `first` to `last`. A date's times could be on any
+// minute of that date, or as far outside it as any known time is outside its own.
+pub fn PlainTown.missing_between(self, first: Moment, last: Moment) -> List<Date> {
+  minutes = @events.map(event => Int(event.time.since_midnight)) + [0, 1439]
+  time.date(first - 96h).through(time.date(last + 96h)).filter(date => {
+    midnight = date.start_of_day() - @offset
+    not @dates.has(date)
+      and first.round_up(1m) <= last
+      and minutes.any(minute => midnight + 1m * minute >= first)
+      and minutes.any(minute => midnight + 1m * minute <= last)
+  })
+}
