@@ -6,6 +6,7 @@ must only panic explicitly
 
 import ./src/problems
 import ./src/schedule
+import ./src/timetable
 import ./src/town
 
 pub type Minute = schedule.Minute
@@ -16,6 +17,7 @@ pub type Schedule = schedule.Schedule
 pub type Adjustment = schedule.Adjustment
 pub type Adjustments = schedule.Adjustments
 
+pub type Timetable = timetable.Timetable
 pub type Zone = town.Zone
 pub type Town = town.Town
 pub type Event = town.Event

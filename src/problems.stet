@@ -5,6 +5,7 @@ import ./schedule { Prayer }
 
 // The answer depends on something that the timetable doesn't have.
 pub type Missing =
+  | town(Text)
   | date(Date)
   // The date that's needed isn't in the years 0 to 9999, so the clock is probably wrong.
   | outside_calendar
@@ -12,6 +13,7 @@ pub type Missing =
 Missing is Shown {
   fn text(self) -> Text {
     match self {
+      :town(name) => "the timetable has no town named {name}"
       :date(date) => "the timetable has no times for {date}"
       :outside_calendar => "the date is outside the years 0 to 9999"
     }
@@ -28,6 +30,7 @@ pub type Reason =
   | out_of_range(Date, Prayer)
   // This date was given twice, with different times.
   | conflicting_days(Date)
+  | conflicting_zones
 
 Refused is Shown {
   fn text(self) -> Text {
@@ -35,6 +38,7 @@ Refused is Shown {
       :out_of_order(date, prayer) => "{prayer.name} on {date} wouldn't be after the time before it"
       :out_of_range(date, prayer) => "{prayer.name} for {date} isn't on that date or the next"
       :conflicting_days(date) => "{date} is given twice, with different times"
+      :conflicting_zones => "it's given in two different time zones"
     }
 
     "{@town}: {reason}"

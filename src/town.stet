@@ -49,6 +49,21 @@ pub fn Town.new(name: Str, zone: Zone, schedules: [Schedule]) -> Town fails Refu
   assemble(name, zone, Calendar(dates), Days.pack(days), [0; lanes.count])
 }
 
+// Returns this town with more schedules, which replace any that it has for the same dates.
+internal fn Town.updated(self, schedules: [Schedule]) -> Town {
+  claim if succeeds { result.adjustments() == @adjustments() }
+
+  replaced = Set.of(schedules.map(each => each.date))
+  var all = copy schedules
+  for index, date in @dates() {
+    if not replaced.has(date) { all.push(@published_at(index, date)) }
+  }
+
+  var town = Town(@name, @zone, all)
+  town.adjust(@adjustments())
+  town
+}
+
 // Every Town is made here, so that none can have its times out of order.
 fn assemble(
   name: Str,
@@ -108,9 +123,17 @@ pub fn Town.schedule(self, date: Date) -> Schedule fails Missing {
 pub fn Town.published(self, date: Date) -> Schedule fails Missing {
   claim fails == (@calendar.position(date.day_number()) is none)
 
-  index = @calendar.position(date.day_number()) else fail :date(date)
+  @published_at(@calendar.position(date.day_number()) else fail :date(date), date)
+}
+
+fn Town.published_at(self, index: Size, date: Date) -> Schedule {
+  require index < @calendar.size
+
   to_schedule(date, lane => @times.days.published(index, lane))
 }
+
+// Lists the dates that the town has, in order.
+pub fn Town.dates(self) -> List<Date> { @calendar.days().map(day => Date.from_day_number(day)) }
 
 // A prayer's lane is its position in Prayer.
 fn to_day(town: Str, schedule: Schedule) -> packed.Day {

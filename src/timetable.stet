@@ -1,0 +1,55 @@
+// All the towns that one authority has supplied.
+
+import unicode
+import ./problems { Missing, Refused }
+import ./schedule { Adjustments, Schedule }
+import ./town { Town, Zone }
+
+pub type Timetable { towns: Map<Text, Town> }
+
+pub fn Timetable.new() -> Timetable { Timetable { towns: Map() } }
+
+// Finds a town by its name, ignoring only case and spaces at either end.
+pub fn Timetable.town(self, name: Str) -> read Town fails Missing {
+  from self
+
+  @towns.get(unicode.name_key(name)) else fail :town(name)
+}
+
+// Lists the towns in the order they were added.
+pub fn Timetable.town_names(self) -> List<Text> { @towns.map((_, town) => town.name) }
+
+// Stores a town's published schedules. If the town is already here, they replace its schedules for
+// the same dates, and it keeps its other dates and its adjustments.
+pub fn Timetable.add(edit self, name: Str, zone: Zone, schedules: [Schedule]) fails Refused {
+  claim if fails { identical(self, old self) }
+
+  @put(@town_after_adding(name, zone, schedules))
+}
+
+// Replaces a town's adjustments, as Town.adjust does.
+pub fn Timetable.adjust(edit self, name: Str, adjustments: Adjustments) fails Missing | Refused {
+  claim if fails { identical(self, old self) }
+
+  edit town = @towns.get(unicode.name_key(name)) else fail Missing.town(name)
+  town.adjust(adjustments)
+}
+
+pub fn Timetable.remove(edit self, name: Str) fails Missing {
+  key = unicode.name_key(name)
+  if not @towns.has(key) { fail :town(name) }
+  @towns.retain((other, _) => other != key)
+}
+
+fn Timetable.town_after_adding(self, name: Str, zone: Zone, schedules: [Schedule]) -> Town {
+  town = @towns.get(unicode.name_key(name)) else return Town(name, zone, schedules)
+
+  // Changing the zone would move the dates that are already stored.
+  if zone != town.zone { fail Refused { town: name, reason: :conflicting_zones } }
+  town.updated(schedules)
+}
+
+fn Timetable.put(edit self, take town: Town) {
+  key = unicode.name_key(town.name)
+  @towns[key] = town
+}

@@ -1,0 +1,59 @@
+import jadwal { Adjustments, Missing, Refused, Schedule, Timetable }
+import ./helpers { clock, january, ordinary_day }
+
+fn two_towns() -> Timetable {
+  var timetable = Timetable()
+  timetable.add("Kota Bogor", :wib, [ordinary_day(1), ordinary_day(2)])
+  timetable.add("Ambon", :wit, [ordinary_day(1)])
+  timetable.adjust("Kota Bogor", Adjustments { maghrib: 5 })
+  timetable
+}
+
+test "a town is found in any case, but never by a similar name" {
+  var timetable = two_towns()
+  expect timetable.town(" KOTA bogor").name == "Kota Bogor"
+  name = each("Bogor", "Kab. Bogor", "")
+  expect timetable.town(name) fails :town(missing) and missing == name
+  expect timetable.adjust(name, Adjustments {}) fails Missing.town(_)
+  expect timetable.remove(name) fails :town(_)
+}
+
+test "an adjustment applies only to its own town" {
+  timetable = two_towns()
+  expect timetable.town("Kota Bogor").schedule(january(1)).maghrib == clock("18:22")
+  expect timetable.town("Ambon").schedule(january(1)) == ordinary_day(1)
+}
+
+test "a later edition corrects and extends a town, which keeps its adjustments" {
+  var timetable = two_towns()
+  corrected = Schedule { ..ordinary_day(2), maghrib: clock("18:10") }
+  timetable.add("kota bogor", :wib, [ordinary_day(3), corrected])
+  town = timetable.town("Kota Bogor")
+  expect town.dates().map(date => town.published(date))
+    == [ordinary_day(1), corrected, ordinary_day(3)]
+  expect town.schedule(january(2)).maghrib == clock("18:15")
+  expect timetable.town_names() == ["Kota Bogor", "Ambon"]
+}
+
+test "an edition is refused if the town's adjustments or zone don't fit it" {
+  var timetable = two_towns()
+  tight = Schedule { ..ordinary_day(3), isya: clock("18:20") }
+  expect timetable.add("Kota Bogor", :wib, [tight]) fails Refused {
+    reason: :out_of_order(_, :isya),
+    ..,
+  }
+
+  expect timetable.add("Kota Bogor", :wit, [ordinary_day(3)]) fails Refused {
+    reason: :conflicting_zones,
+    ..,
+  }
+
+  expect timetable.town("Kota Bogor").dates() == [january(1), january(2)]
+}
+
+test "a removed town is missing" {
+  var timetable = two_towns()
+  timetable.remove("kota bogor")
+  expect timetable.town_names() == ["Ambon"]
+  expect timetable.town("Kota Bogor") fails :town(_)
+}
