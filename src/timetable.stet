@@ -1,8 +1,10 @@
 // All the towns that one authority has supplied.
 
+import csv
 import unicode
 import ./problems { Missing, Refused }
 import ./schedule { Adjustments, Schedule }
+import ./sheet
 import ./town { Town, Zone }
 
 pub type Timetable { towns: Map<Text, Town> }
@@ -25,6 +27,16 @@ pub fn Timetable.add(edit self, name: Str, zone: Zone, schedules: [Schedule]) fa
   claim if fails { identical(self, old self) }
 
   @put(@town_after_adding(name, zone, schedules))
+}
+
+// Adds each town in a CSV text, whose columns are in README.md. If any part of it is refused, none
+// of it is added.
+pub fn Timetable.add_csv(edit self, text: Str) fails csv.ParseError | csv.RecordError | Refused {
+  claim if fails { identical(self, old self) }
+
+  towns =
+    sheet.read_listings(text).map(each => @town_after_adding(each.name, each.zone, each.schedules))
+  for town in take towns { @put(town) }
 }
 
 // Replaces a town's adjustments, as Town.adjust does.

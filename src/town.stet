@@ -17,6 +17,14 @@ pub table Zone | hours_from_utc: u8 {
   wit          | 9
 }
 
+pub Zone is Shown, FromText {
+  misfit = "must be WIB, WITA or WIT"
+
+  fn text(self) -> Text { @name.upper_ascii() }
+
+  fn read(text: Str) -> Zone? { Zone.from_name(text.lower_ascii()) }
+}
+
 pub type Town {
   pub readonly name: Text,
   pub readonly zone: Zone,

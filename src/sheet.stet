@@ -1,0 +1,70 @@
+// Reads an authority's timetable from CSV, with a row for each town and date.
+
+import csv
+import time { Date }
+import unicode
+import ./problems { Refused }
+import ./schedule { ClockTime, Schedule }
+import ./town { Zone }
+
+pub data Listing { name: Text, zone: Zone, schedules: List<Schedule> = [] }
+
+type TownName = Text where not it.is_blank(), "can't be blank"
+
+// Every column has to be there, even if its cells are empty. Otherwise a misspelled heading would
+// silently lose a published time.
+data Row {
+  town: TownName,
+  zone: Zone,
+  date: Date,
+  imsak: ClockTime?,
+  subuh: ClockTime,
+  terbit: ClockTime?,
+  dhuha: ClockTime?,
+  dzuhur: ClockTime,
+  ashar: ClockTime,
+  maghrib: ClockTime,
+  isya: ClockTime,
+}
+
+Row is csv.Csv
+
+// Returns one listing for each town, however its rows are spread through the text.
+pub fn read_listings(text: Str) -> List<Listing> {
+  var reader = csv.named_reader(text, csv.guess_separator(text))
+  reader.rename_columns(heading => column_for(heading.trim().lower_ascii()))
+
+  var listings = List<Listing>(), positions = Map<Text, Size>()
+  while reader.next() {
+    if reader.row.all(cell => cell.is_blank()) { continue }
+    Row { town, zone, date, imsak, subuh, terbit, dhuha, dzuhur, ashar, maghrib, isya } =
+      reader.decode<Row>(csv.RecordOptions { trim_cells: true })
+
+    position = positions.get_or_insert(unicode.name_key(town), listings.size)
+    if position == listings.size { listings.push(Listing { name: town, zone }) }
+    edit listing = listings.get(position) else panic("each town has a listing")
+    if listing.zone != zone { fail Refused { town, reason: :conflicting_zones } }
+    listing.schedules.push(Schedule {
+      date,
+      imsak,
+      subuh,
+      terbit,
+      dhuha,
+      dzuhur,
+      ashar,
+      maghrib,
+      isya,
+    })
+  }
+
+  listings
+}
+
+// Indonesian timetables use both the traditional spellings and the dictionary's.
+table column_for(heading: Str) -> Text {
+  "duha"   => "dhuha"
+  "zuhur"  => "dzuhur"
+  "asar"   => "ashar"
+  "magrib" => "maghrib"
+  else     => heading
+}

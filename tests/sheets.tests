@@ -1,0 +1,68 @@
+import csv
+import jadwal { Refused, Schedule, Timetable }
+import ./helpers { january, ordinary_day }
+
+const header = "town,zone,date,imsak,subuh,terbit,dhuha,dzuhur,ashar,maghrib,isya\n"
+const times = "04:13,04:23,05:42,06:12,12:03,15:29,18:17,19:31\n"
+
+test "a town's rows needn't be together" {
+  var timetable = Timetable()
+  timetable.add_csv(
+    "{header}Jakarta,WIB,2027-01-02,{times}Ambon,WIT,2027-01-01,{times}JAKARTA,wib,2027-01-01,{times}"
+  )
+  expect timetable.town_names() == ["Jakarta", "Ambon"]
+  expect timetable.town("Ambon").zone == :wit
+  for day in 1..=2 {
+    expect timetable.town("Jakarta").published(january(day)) == ordinary_day(day)
+  }
+}
+
+test "an Indonesian spreadsheet's export is read" {
+  var timetable = Timetable()
+  timetable.add_csv(
+    "\u{feff}No;Date;Town;Zone;Imsak;Subuh;Terbit;Duha;Zuhur;Asar;Magrib;Isya\r\n"
+      + "1;2027-01-01; Jakarta ;WIB;;4.23;05.42; ;12.03;15.29;18.17;19.31.00\r\n;;;;;;;;;;;\r\n"
+  )
+
+  expect timetable.town("Jakarta").published(january(1))
+    == Schedule { ..ordinary_day(1), imsak: none, dhuha: none }
+}
+
+test "a bad cell is reported with its line and column" {
+  (good, bad, column) = each(
+    ("18:17", "", "maghrib"),
+    ("04:13", "04:13:30", "imsak"),
+    ("WIB", "UTC", "zone"),
+    ("01-02", "02-29", "date"),
+    ("Jakarta", " ", "town"),
+  )
+
+  row = "Jakarta,WIB,2027-01-02,{times}".replace(good, bad)
+  var timetable = Timetable()
+  expect timetable.add_csv("{header}Jakarta,WIB,2027-01-01,{times}{row}") fails csv.RecordError {
+    line: 3,
+    column: reported,
+    ..,
+  } and reported == column
+}
+
+test "a misspelled heading doesn't lose a time silently" {
+  var timetable = Timetable()
+  expect timetable.add_csv(
+    "{header.replace("terbit", "terbti")}Jakarta,WIB,2027-01-01,{times}"
+  ) fails csv.RecordError { column: "terbit", .. }
+}
+
+test "one refused town keeps the whole file out" {
+  row = each(
+    "Jakarta,WIT,2027-01-02,{times}",
+    "Jakarta,WIB,2027-01-01,{times.replace("18:17", "18:18")}",
+    "Jakarta,WIB,2027-01-02,{times.replace("19:31", "07:31")}",
+  )
+
+  var timetable = Timetable()
+  expect timetable.add_csv(
+    "{header}Ambon,WIT,2027-01-01,{times}Jakarta,WIB,2027-01-01,{times}{row}"
+  ) fails Refused { town: "Jakarta", .. }
+  expect timetable.town_names().is_empty()
+}
