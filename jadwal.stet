@@ -28,3 +28,4 @@ pub type Alarm = town.Alarm
 pub type Missing = problems.Missing
 pub type Refused = problems.Refused
 pub type Reason = problems.Reason
+pub type Damaged = problems.Damaged

@@ -5,6 +5,7 @@
 
 must not panic
 
+import bytes { Bytes }
 import time { DayNumber }
 
 // `start` is the position of the day `first`.
@@ -22,6 +23,8 @@ pub type Calendar { runs: List<Run> = [], pub readonly size: Size = 0 }
       run.start == @runs[i - 1].end() and run.first > @runs[i - 1].last
     }
   }
+
+pub Calendar is Bytes
 
 pub fn Calendar.new(days: [DayNumber]) -> Calendar {
   require every i in 1..days.size { days[i - 1] < days[i] }

@@ -10,6 +10,7 @@ must not panic
 
 part adjusted
 
+import bytes { Bytes }
 import ./lanes { Lane }
 import ./schedule { Adjustment, Minute, minutes_per_day }
 
@@ -28,6 +29,8 @@ type Earliest = [Published; lanes.count]
 
 pub type Days { earliest: Earliest, words: List<u64>, wide: List<Day> }
   claim every word in @words { is_sound(word, @earliest, @wide.size) }
+
+pub Days is Bytes
 
 pub fn Days.pack(days: [Day]) -> Days {
   claim result.size() == days.size

@@ -44,3 +44,15 @@ Refused is Shown {
     "{@town}: {reason}"
   }
 }
+
+// Some bytes aren't a saved timetable.
+pub type Damaged = wrong_checksum | invalid_contents
+
+Damaged is Shown {
+  fn text(self) -> Text {
+    match self {
+      :wrong_checksum => "the saved timetable is damaged or incomplete"
+      :invalid_contents => "the bytes aren't a timetable that this version can read"
+    }
+  }
+}

@@ -1,11 +1,15 @@
 // All the towns that one authority has supplied.
 
+part saving
+
+import bytes { Bytes }
+import crc
 import csv
 import unicode
-import ./problems { Missing, Refused }
+import ./problems { Damaged, Missing, Refused }
 import ./schedule { Adjustments, Schedule }
 import ./sheet
-import ./town { Town, Zone }
+import ./town { SavedTown, Town, Zone }
 
 pub type Timetable { towns: Map<Text, Town> }
 

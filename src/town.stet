@@ -10,6 +10,8 @@ import ./packed { Adjusted, Days, Shifts }
 import ./problems { Missing, Refused }
 import ./schedule { Adjustments, ClockTime, Minute, Prayer, Schedule, minutes_per_day }
 
+const unadjusted: Shifts = [0; lanes.count]
+
 // Indonesia's time zones, none of which has daylight saving.
 pub table Zone | hours_from_utc: u8 {
   wib          | 7
@@ -54,7 +56,7 @@ pub fn Town.new(name: Str, zone: Zone, schedules: [Schedule]) -> Town fails Refu
     days.push(day)
   }
 
-  assemble(name, zone, Calendar(dates), Days.pack(days), [0; lanes.count])
+  assemble(name, zone, Calendar(dates), Days.pack(days), unadjusted)
 }
 
 // Returns this town with more schedules, which replace any that it has for the same dates.
@@ -142,6 +144,35 @@ fn Town.published_at(self, index: Size, date: Date) -> Schedule {
 
 // Lists the dates that the town has, in order.
 pub fn Town.dates(self) -> List<Date> { @calendar.days().map(day => Date.from_day_number(day)) }
+
+// A Town without the parts that can be worked out again.
+pub data SavedTown { name: Text, zone: Zone, calendar: Calendar, days: Days, shifts: Shifts }
+
+internal fn Town.to_saved(self) -> SavedTown {
+  SavedTown {
+    name: @name,
+    zone: @zone,
+    calendar: @calendar,
+    days: @times.days,
+    shifts: @times.shifts,
+  }
+}
+
+// Returns none if the saved town breaks a rule that every Town keeps.
+internal fn Town.from_saved(take saved: SavedTown) -> Town? {
+  SavedTown { name, zone, calendar, days, shifts } = take saved
+  if calendar.size != days.size() or not has_five_prayers(days) { return none }
+  if order.first_misplaced(calendar.days(), days, unadjusted) is not none { return none }
+  assemble(name, zone, calendar, days, shifts) catch _ { return none }
+}
+
+fn has_five_prayers(days: Days) -> Bool {
+  every index in 0..days.size() {
+    [Prayer.subuh, :dzuhur, :ashar, :maghrib, :isya].all(prayer => {
+      days.published(index, Int(prayer)) is not none
+    })
+  }
+}
 
 // A prayer's lane is its position in Prayer.
 fn to_day(town: Str, schedule: Schedule) -> packed.Day {

@@ -1,0 +1,76 @@
+import crc
+import jadwal { Adjustments, Prayer, Schedule, Timetable }
+import ./helpers { clock, january, ordinary_day, wib }
+import ./plain { PlainTown }
+
+// It has a gap, an unpublished time, a wide day, an adjustment across midnight and an empty town.
+fn sample() -> Timetable {
+  var timetable = Timetable()
+  timetable.add("Kota A", :wib, sample_days())
+  timetable.add("Kota B", :wit, [])
+  timetable.adjust("Kota A", Adjustments { terbit: -2, isya: 15 })
+  timetable
+}
+
+fn sample_days() -> List<Schedule> {
+  [
+    ordinary_day(1),
+    Schedule { ..ordinary_day(2), isya: clock("23:55") },
+    Schedule { ..ordinary_day(9), imsak: none },
+  ]
+}
+
+fn expect_is_sample(timetable: Timetable) {
+  expect timetable.town_names() == ["Kota A", "Kota B"] and timetable.town("Kota B").zone == :wit
+  town = timetable.town("kota a")
+  expect town.dates().map(date => town.published(date)) == sample_days()
+  expect town.schedule(january(9)).terbit == clock("05:40")
+  expect town.next(wib(3, "00:05:00")).at == wib(3, "00:10:00")
+}
+
+test "a saved timetable reads back" { expect_is_sample(Timetable.from_bytes(sample().to_bytes())) }
+
+test "any flipped bit or missing end is reported" {
+  saved = sample().to_bytes()
+  for at in 0..saved.size {
+    expect Timetable.from_bytes(saved[..at]) fails _
+    for bit in 0..8 {
+      var damaged = copy saved
+      damaged[at] ^= u8(1) << bit
+      expect Timetable.from_bytes(damaged) fails :wrong_checksum
+    }
+  }
+}
+
+test "changed bytes with a right checksum are refused, or still keep the rules" {
+  saved = sample().to_bytes()
+  for at in 0..saved.size - 4 {
+    for value in 0..256 {
+      var forged = copy saved[..saved.size - 4]
+      forged[at] = u8(value)
+      forged.put_le32(crc.crc32(0, forged))
+      timetable = Timetable.from_bytes(forged) catch :invalid_contents { continue }
+      expect timetable.town_names().size == 2
+      for name in timetable.town_names() {
+        town = timetable.town(name)
+        days = town.dates().map(date => town.published(date))
+        plain = PlainTown(days, 1h * Int(town.zone.hours_from_utc), town.adjustments())
+        expect plain.is_ordered() and PlainTown(days, 0s, Adjustments {}).is_ordered()
+        for event in plain.events {
+          expect town.schedule(event.date).get(event.prayer) == event.time
+        }
+      }
+    }
+  }
+}
+
+test "each ordinary day adds eight bytes" {
+  sizes = [365, 730].map(days => {
+    var timetable = Timetable()
+    timetable.add("Jakarta", :wib, List.filled_by(days, day => ordinary_day(day)))
+    timetable.to_bytes().size
+  })
+
+  expect sizes[1] - sizes[0] == 8 * 365
+  expect sizes[0] <= 8 * 365 + 120
+}
