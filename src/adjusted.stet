@@ -6,6 +6,8 @@
 
 part of packed
 
+import hint
+
 const step = lanes.max_value - max_offset + 1
 
 pub type Shifts = [Adjustment; lanes.count]
@@ -42,6 +44,18 @@ pub spec fn Adjusted.minute(self, index: Size, lane: Lane) -> Int? {
   if @days.published(index, lane) is some(minute) { minute + @shifts[lane] } else { none }
 }
 
+// Reads a single time, which is quicker than unpacking its whole day.
+pub inline fn Adjusted.minute_in(self, index: Size, lane: Lane) -> Minute? {
+  require index < @days.size()
+  claim result == @minute(index, lane)
+
+  stored = @days.words[index]
+  if is_wide(stored) { return @wide_minutes(index)[lane] }
+
+  word = lanes.add(stored, @amounts)
+  if lanes.is_used(word, lane) { Int(@origins[lane]) + lanes.value(word, lane) } else { none }
+}
+
 pub inline fn Adjusted.minutes(self, index: Size) -> [Minute?; lanes.count] {
   require index < @days.size()
   claim every lane in 0..8 { result[lane] == @minute(index, lane) }
@@ -73,6 +87,7 @@ pub inline fn Adjusted.first_from(self, index: Size, start: i16) -> (Lane, Minut
 
   stored = @days.words[index]
   if is_wide(stored) {
+    hint.cold_path()
     for lane, time in @wide_minutes(index) {
       if time is some(minute) and minute >= start { return (lane, minute) }
     }
@@ -95,6 +110,7 @@ fn Adjusted.wide_minutes(self, index: Size) -> [Minute?; lanes.count] {
   require index < @days.size()
   claim every lane in 0..8 { result[lane] == @minute(index, lane) }
 
+  hint.no_inline()  // Wide days are rare, and this would crowd the registers of the packed path.
   var minutes: [Minute?; lanes.count] = [none; lanes.count]
   for lane in 0..lanes.count {
     if @days.published(index, lane) is some(minute) { minutes[lane] = minute + @shifts[lane] }

@@ -50,7 +50,7 @@ fn Town.alarms_between(self, reminders: [Reminder], from: Instant, until: Instan
 
     last_day = (end - 1 - @reach.first).floor_div(minutes_per_day)
     for day in @first_day_reaching(start)..last_day + 1 {
-      minute = @times.minutes(@index_of(day))[Int(reminder.prayer)] else continue
+      minute = @times.minute_in(@index_of(day), Int(reminder.prayer)) else continue
       if start <= day * minutes_per_day + minute < end {
         event = @event(day, reminder.prayer, minute)
         at = Moment.checked_from_micros(event.at.micros() - reminder.before.micros())
@@ -83,7 +83,7 @@ fn Town.first_possible_minute(self, prayer: Prayer, start: Int) -> Int {
   while @calendar.position(day) is some(index) {
     decreases (1 << 32) - day
 
-    if @times.minutes(index)[Int(prayer)] is some(minute)
+    if @times.minute_in(index, Int(prayer)) is some(minute)
         and day * minutes_per_day + minute >= start {
       return day * minutes_per_day + minute
     }
