@@ -6,8 +6,6 @@
 
 part of packed
 
-import hint
-
 const step = lanes.max_value - max_offset + 1
 
 pub type Shifts = [Adjustment; lanes.count]
@@ -87,7 +85,6 @@ pub inline fn Adjusted.first_from(self, index: Size, start: i16) -> (Lane, Minut
 
   stored = @days.words[index]
   if is_wide(stored) {
-    hint.cold_path()
     for lane, time in @wide_minutes(index) {
       if time is some(minute) and minute >= start { return (lane, minute) }
     }
@@ -110,7 +107,6 @@ fn Adjusted.wide_minutes(self, index: Size) -> [Minute?; lanes.count] {
   require index < @days.size()
   claim every lane in 0..8 { result[lane] == @minute(index, lane) }
 
-  hint.no_inline()  // Wide days are rare, and this would crowd the registers of the packed path.
   var minutes: [Minute?; lanes.count] = [none; lanes.count]
   for lane in 0..lanes.count {
     if @days.published(index, lane) is some(minute) { minutes[lane] = minute + @shifts[lane] }
