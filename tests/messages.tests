@@ -1,0 +1,16 @@
+import jadwal { Damaged, Missing, Reason, Refused }
+import ./helpers { january }
+
+expect Missing.town("Bogor").text() == "the timetable has no town named Bogor"
+expect Missing.date(january(2)).text() == "the timetable has no times for 2027-01-02"
+expect Damaged.wrong_checksum.text() == "the saved timetable is damaged or incomplete"
+
+test "a refusal names its town, and says what to mend" {
+  (reason, text) = each(
+    (Reason.out_of_range(january(2), :isya), "isya for 2027-01-02 isn't on that date or the next"),
+    (Reason.conflicting_days(january(2)), "2027-01-02 is given twice, with different times"),
+    (Reason.conflicting_zones, "it's given in two different time zones"),
+  )
+
+  expect Refused { town: "Ambon", reason }.text() == "Ambon: {text}"
+}
