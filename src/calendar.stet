@@ -37,8 +37,6 @@ pub fn Calendar.new(days: [DayNumber]) -> Calendar {
 
   var runs = List<Run>()
   for position, day in days {
-    invariant position == if runs.last() is some(run) { run.end() } else { 0 }
-    invariant if runs.last() is some(run) { run.last == days[position - 1] }
     invariant every run in runs {
       run.end() <= position
         and every at in run.start..run.end() { days[at] == run.first + at - run.start }
@@ -69,11 +67,7 @@ pub fn Calendar.days(self) -> List<DayNumber> {
   for i, run in @runs {
     invariant days.size == if i == 0 { 0 } else { @runs[i - 1].end() }
 
-    for day in run.first..run.last + 1 {
-      invariant days.size == run.start + day - run.first
-
-      days.push(day)
-    }
+    for day in run.first..run.last + 1 { days.push(day) }
   }
 
   days

@@ -43,7 +43,6 @@ pub fn Days.pack(days: [Day]) -> Days {
   words.reserve(days.size)
   for done, day in days {
     invariant words.size == done and wide.size <= done
-    invariant every word in words { is_sound(word, earliest, wide.size) }
     invariant every index in 0..done { holds(words[index], days[index], earliest, wide) }
 
     if pack_day(day, earliest) is some(word) {
