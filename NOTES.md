@@ -13,3 +13,15 @@
 5. Each reminder comes once, at the right moment, whichever side of midnight that is.
 6. If my town or a date isn't in the timetable, I'm told so, and never given a guess.
 7. An ordinary day takes about eight bytes on my phone.
+
+## Other rules
+- At the very instant of a time, the next time is the one after it. Imsak, terbit and dhuha count as next times where they're published.
+- After the last stored isya, or before a gap, the countdown reports the following date as missing. It doesn't jump to a later one.
+- A missing date is taken to have times anywhere from its midnight to the next, or as far beyond those as any of the town's stored times go. A countdown or a reminder that depends on that span reports the date.
+- A time that's adjusted across midnight stays in its own date's schedule. It may not reach the neighboring day's times, if that day is stored.
+- An adjustment is a whole number of minutes, less than a day either way. It counts from the published time, and applies to all of a town's dates.
+- A published time has to be on its own date or the next, and published times that are out of order are refused.
+- Town names match apart from case and spaces at either end, so "Kota Bogor" isn't found as "Bogor". A town keeps the spelling that it was first given.
+- One import may repeat a date only with the same times. A later import replaces that date, and keeps the town's other dates and its adjustments.
+- A later import is refused if the town's adjustments would put it out of order, or if it has another zone. Change the adjustments, or remove the town, first.
+- A timetable doesn't record its authority. To change authority, start a new timetable, since adding to the old one would mix them.
