@@ -31,11 +31,22 @@ pub fn schedule(town: Int, day: Int) -> Schedule {
 
 fn clock(since_midnight: Int) -> ClockTime { ClockTime { since_midnight } }
 
-pub fn csv_text(days: Int) -> Text {
+pub fn csv_text(days: Int) -> Text { sheet(days, schedule) }
+
+// A later edition of March, in which ashar is a minute later.
+pub fn corrections() -> Text {
+  sheet(31, (town, day) => {
+    var corrected = schedule(town, 59 + day)
+    corrected.ashar.since_midnight += 1
+    corrected
+  })
+}
+
+fn sheet(days: Int, schedule_for: fn(Int, Int) -> Schedule) -> Text {
   var text = "town,zone,date,imsak,subuh,terbit,dhuha,dzuhur,ashar,maghrib,isya\n"
   for town in 0..towns {
     for day in 0..days {
-      times = schedule(town, day)
+      times = schedule_for(town, day)
       text.add("{town_name(town)},{zone(town)},{times.date}")
       for time in Prayer.all.filter_map(prayer => times.get(prayer)) { text.add(",{time}") }
       text.push('\n')
