@@ -13,6 +13,7 @@ part adjusted
 import bytes { Bytes }
 import ./lanes { Lane }
 import ./schedule { Adjustment, Minute, minutes_per_day }
+import ./survey { Survey }
 
 // Indonesian times move by up to about 70 minutes in a year. The rest of a lane is left empty, so
 // that an adjustment can be added without reaching the guard.
@@ -65,6 +66,17 @@ pub fn Days.published(self, index: Size, lane: Lane) -> Minute? {
   word = @words[index]
   if is_wide(word) { return Int(try @wide[wide_index(word)][lane]) }
   if lanes.is_used(word, lane) { Int(@earliest[lane]) + lanes.value(word, lane) } else { none }
+}
+
+// A wide day's word doesn't hold its times, so there's no survey of days that include one.
+pub fn Days.survey(self) -> Survey? {
+  if @wide.is_empty() { Survey.of(@words) } else { none }
+}
+
+// Whether a survey of these days shows that, once `shifts` are added, each time is on its own date
+// and later than the one before it.
+pub fn Days.shows_order(self, survey: Survey, shifts: Shifts) -> Bool {
+  survey.shows_order(lane => @earliest[lane] + i16(shifts[lane]))
 }
 
 // Returns none if the day is wide.

@@ -9,8 +9,10 @@ import ./order
 import ./packed { Adjusted, Days, Shifts }
 import ./problems { Missing, Refused }
 import ./schedule { Adjustments, ClockTime, Minute, Prayer, Schedule, minutes_per_day }
+import ./survey { Survey }
 
 const unadjusted: Shifts = [0; lanes.count]
+const five_prayers = [Prayer.subuh, :dzuhur, :ashar, :maghrib, :isya]
 
 // Indonesia's time zones, none of which has daylight saving.
 pub table Zone | hours_from_utc: u8 {
@@ -56,7 +58,8 @@ pub fn Town.new(name: Str, zone: Zone, schedules: [Schedule]) -> Town fails Refu
     days.push(day)
   }
 
-  assemble(name, zone, Calendar(dates), Days.pack(days), unadjusted)
+  packed_days = Days.pack(days)
+  assemble(name, zone, Calendar(dates), packed_days, packed_days.survey(), unadjusted)
 }
 
 // Returns this town with more schedules, which replace any that it has for the same dates.
@@ -76,13 +79,18 @@ internal fn Town.updated(self, schedules: [Schedule]) -> Town {
 
 // Every Town is made here, so that none can have its times out of order.
 fn assemble(
-  name: Str,
+  take name: Text,
   zone: Zone,
   take calendar: Calendar,
   take days: Days,
+  survey: Survey?,
   shifts: Shifts,
 ) -> Town {
   require calendar.size == days.size()
+
+  if survey is some(summary) and days.shows_order(summary, shifts) {
+    return Town { name, zone, calendar, reach: Reach {}, times: Adjusted(days, shifts) }
+  }
 
   if order.first_misplaced(calendar.days(), days, shifts) is some((day, lane)) {
     fail Refused { town: name, reason: :out_of_order(Date.from_day_number(day), Prayer.all[lane]) }
@@ -107,12 +115,13 @@ fn reach_of(times: Adjusted) -> Reach {
 // Replaces the town's adjustments, which always count from the published times. They're refused if
 // they would put the times out of order on any stored date.
 pub fn Town.adjust(edit self, adjustments: Adjustments) fails Refused {
-  claim succeeds
+  tested claim succeeds
     == order.is_ordered((old @calendar).days(), old @times.days, to_shifts(adjustments))
   claim if succeeds { @adjustments() == adjustments } else { identical(self, old self) }
   claim @calendar == old @calendar and @times.days == old @times.days
 
-  self = assemble(@name, @zone, copy @calendar, copy @times.days, to_shifts(adjustments))
+  survey = @times.days.survey()
+  self = assemble(@name, @zone, copy @calendar, copy @times.days, survey, to_shifts(adjustments))
 }
 
 pub fn Town.adjustments(self) -> Adjustments {
@@ -161,17 +170,24 @@ internal fn Town.to_saved(self) -> SavedTown {
 // Returns none if the saved town breaks a rule that every Town keeps.
 internal fn Town.from_saved(take saved: SavedTown) -> Town? {
   SavedTown { name, zone, calendar, days, shifts } = take saved
-  if calendar.size != days.size() or not has_five_prayers(days) { return none }
-  if order.first_misplaced(calendar.days(), days, unadjusted) is not none { return none }
-  assemble(name, zone, calendar, days, shifts) catch _ { return none }
+  if calendar.size != days.size() { return none }
+
+  survey = days.survey()
+  is_plain = survey is some(summary)
+    and five_prayers.all(prayer => summary.always_has(Int(prayer)))
+    and days.shows_order(summary, unadjusted)
+  if not is_plain and not could_be_published(calendar, days) { return none }
+  assemble(name, zone, calendar, days, survey, shifts) catch _ { return none }
 }
 
-fn has_five_prayers(days: Days) -> Bool {
-  every index in 0..days.size() {
-    [Prayer.subuh, :dzuhur, :ashar, :maghrib, :isya].all(prayer => {
-      days.published(index, Int(prayer)) is not none
-    })
+fn could_be_published(calendar: Calendar, days: Days) -> Bool {
+  require calendar.size == days.size()
+
+  has_five_prayers = every index in 0..days.size() {
+    five_prayers.all(prayer => days.published(index, Int(prayer)) is not none)
   }
+
+  has_five_prayers and order.first_misplaced(calendar.days(), days, unadjusted) is none
 }
 
 // A prayer's lane is its position in Prayer.
