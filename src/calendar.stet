@@ -7,6 +7,7 @@ must not panic
 
 import bytes { Bytes }
 import time { DayNumber }
+import ./wire
 
 // `start` is the position of the day `first`.
 data Run { first: DayNumber, last: DayNumber, start: Size } where first <= last
@@ -71,4 +72,36 @@ pub fn Calendar.days(self) -> List<DayNumber> {
   }
 
   days
+}
+
+// How a calendar with one run is written, up to that run's first day. Its start is always 0.
+const one_run = concat([
+  wire.heading(:record, ["runs", "size"]),
+  [wire.Kind.records.bits + 1],
+  wire.heading(:natural, ["start", "first", "last"]),
+  [0],
+])
+
+// Writes what std/bytes would.
+pub fn Calendar.write(self, edit output: List<u8>) {
+  [run] = @runs else return bytes.encode_to(self, edit output)
+  output.extend(one_run)
+  for number in [run.first, run.last, @size] { wire.put_int(edit output, number) }
+}
+
+// Reads what std/bytes would.
+pub inline fn Calendar.read(edit reader: wire.Reader) -> Calendar? {
+  var ahead = reader
+  calendar = read_one_run(edit ahead) else return reader.decode<Calendar>()
+  reader = ahead
+  calendar
+}
+
+inline fn read_one_run(edit reader: wire.Reader) -> Calendar? {
+  if not reader.skip(one_run) { return none }
+  first = try DayNumber.of(try reader.number(:natural))
+  last = try DayNumber.of(try reader.number(:natural))
+  size = Int(try reader.number(:natural))
+  if first > last or size != last - first + 1 { return none }
+  Calendar { runs: [Run { first, last, start: 0 }], size }
 }

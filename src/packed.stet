@@ -8,12 +8,13 @@
 
 must not panic
 
-part adjusted
+part adjusted, packed_bytes
 
 import bytes { Bytes }
 import ./lanes { Lane }
 import ./schedule { Adjustment, Minute, minutes_per_day }
 import ./survey { Survey }
+import ./wire
 
 // Indonesian times move by up to about 70 minutes in a year. The rest of a lane is left empty, so
 // that an adjustment can be added without reaching the guard.

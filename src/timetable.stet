@@ -10,6 +10,7 @@ import ./problems { Damaged, Missing, Refused }
 import ./schedule { Adjustments, Schedule }
 import ./sheet
 import ./town { SavedTown, Town, Zone }
+import ./wire
 
 pub type Timetable { towns: Map<Text, Town> }
 

@@ -1,6 +1,6 @@
 // One town's timetable, by date.
 
-part upcoming, reminders
+part upcoming, reminders, town_bytes
 
 import time { Date, DayNumber }
 import ./calendar { Calendar }
@@ -8,11 +8,11 @@ import ./lanes
 import ./order
 import ./packed { Adjusted, Days, Shifts }
 import ./problems { Missing, Refused }
-import ./schedule { Adjustments, ClockTime, Minute, Prayer, Schedule, minutes_per_day }
+import ./schedule { Adjustment, Adjustments, ClockTime, Minute, Prayer, Schedule, minutes_per_day }
 import ./survey { Survey }
+import ./wire
 
 const unadjusted: Shifts = [0; lanes.count]
-const five_prayers = [Prayer.subuh, :dzuhur, :ashar, :maghrib, :isya]
 
 // Indonesia's time zones, none of which has daylight saving.
 pub table Zone | hours_from_utc: u8 {
@@ -153,42 +153,6 @@ fn Town.published_at(self, index: Size, date: Date) -> Schedule {
 
 // Lists the dates that the town has, in order.
 pub fn Town.dates(self) -> List<Date> { @calendar.days().map(day => Date.from_day_number(day)) }
-
-// A Town without the parts that can be worked out again.
-pub data SavedTown { name: Text, zone: Zone, calendar: Calendar, days: Days, shifts: Shifts }
-
-internal fn Town.to_saved(self) -> SavedTown {
-  SavedTown {
-    name: @name,
-    zone: @zone,
-    calendar: @calendar,
-    days: @times.days,
-    shifts: @times.shifts,
-  }
-}
-
-// Returns none if the saved town breaks a rule that every Town keeps.
-internal fn Town.from_saved(take saved: SavedTown) -> Town? {
-  SavedTown { name, zone, calendar, days, shifts } = take saved
-  if calendar.size != days.size() { return none }
-
-  survey = days.survey()
-  is_plain = survey is some(summary)
-    and five_prayers.all(prayer => summary.always_has(Int(prayer)))
-    and days.shows_order(summary, unadjusted)
-  if not is_plain and not could_be_published(calendar, days) { return none }
-  assemble(name, zone, calendar, days, survey, shifts) catch _ { return none }
-}
-
-fn could_be_published(calendar: Calendar, days: Days) -> Bool {
-  require calendar.size == days.size()
-
-  has_five_prayers = every index in 0..days.size() {
-    five_prayers.all(prayer => days.published(index, Int(prayer)) is not none)
-  }
-
-  has_five_prayers and order.first_misplaced(calendar.days(), days, unadjusted) is none
-}
 
 // A prayer's lane is its position in Prayer.
 fn to_day(town: Str, schedule: Schedule) -> packed.Day {

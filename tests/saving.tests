@@ -1,3 +1,4 @@
+import codec
 import crc
 import jadwal { Adjustments, Prayer, Schedule, Timetable }
 import ./helpers { clock, january, ordinary_day, wib }
@@ -29,6 +30,28 @@ fn expect_is_sample(timetable: Timetable) {
 }
 
 test "a saved timetable reads back" { expect_is_sample(Timetable.from_bytes(sample().to_bytes())) }
+
+test "the first version's bytes still open, and are still what's written" {
+  unusual = try codec.from_hex(
+    "81b82fa2051b24df309ea9a6c8d7df83c93ae1a13df6616818fd19070119560119740119d30219a103194904"
+      + "199b05e908fd00070156017401d302a10349049304eb0380808080808080807f000000000000000080808080"
+      + "808080464b6f746120418209f7fcfaa203f461c090f8bb0019535119545102195b51195b5103ec080000fe00"
+      + "0000000f4357494283c93ae1a13df66048000000000000000040464b6f746120428209f7fcfa600048000000"
+      + "000000000043574954f218c668"
+  )
+  expect_is_sample(Timetable.from_bytes(unusual))
+  expect sample().to_bytes() == unusual
+
+  ordinary = try codec.from_hex(
+    "81b82fa1051b24df309ea9a6c8d7df83c93ae1a13df660e908fd00070156017401d302a10349049304eb0280"
+      + "80808080808080808080808080808145416d626f6e8209f7fcfaa103f461c090f8bb0019535119545102ec08"
+      + "0000fe000000000043574954a5a48fcc"
+  )
+  timetable = Timetable.from_bytes(ordinary)
+  expect timetable.town("Ambon").schedule(january(2))
+    == Schedule { ..ordinary_day(2), terbit: clock("05:40"), isya: clock("19:32") }
+  expect timetable.to_bytes() == ordinary
+}
 
 test "any flipped bit or missing end is reported" {
   saved = sample().to_bytes()
