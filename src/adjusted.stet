@@ -83,8 +83,7 @@ pub inline fn Adjusted.first_from(self, index: Size, start: i16) -> (Lane, Minut
     }
   }
 
-  stored = @days.words[index]
-  if is_wide(stored) {
+  if is_wide(@days.words[index]) {
     for lane, time in @wide_minutes(index) {
       if time is some(minute) and minute >= start { return (lane, minute) }
     }
@@ -92,13 +91,20 @@ pub inline fn Adjusted.first_from(self, index: Size, start: i16) -> (Lane, Minut
     return none
   }
 
+  @first_packed_from(index, start)
+}
+
+// Does the same for a day that isn't wide.
+pub inline fn Adjusted.first_packed_from(self, index: Size, start: i16) -> (Lane, Minute)? {
+  require index < @days.size(), -4 * minutes_per_day <= start <= 4 * minutes_per_day
+
   // Every value reaches 0 and none reaches the guard, so clamping doesn't change a comparison.
   var thresholds = [u8(0); lanes.count]
   for lane in 0..lanes.count {
     thresholds[lane] = u8((start - @origins[lane]).clamp(0, lanes.guard))
   }
 
-  word = lanes.add(stored, @amounts)
+  word = lanes.add(@days.words[index], @amounts)
   lane = try lanes.first_at_least(word, lanes.from_bytes(thresholds))
   (lane, Int(@origins[lane]) + lanes.value(word, lane))
 }

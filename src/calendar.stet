@@ -60,6 +60,11 @@ pub inline fn Calendar.position(self, day: Int) -> Size? {
   if run.first <= day { run.start + day - run.first } else { none }
 }
 
+// Returns the first day and the last, if there's no gap between them.
+pub inline fn Calendar.only_run(self) -> (DayNumber, DayNumber)? {
+  if @runs is [run] { (run.first, run.last) } else { none }
+}
+
 // Lists the days in order.
 pub fn Calendar.days(self) -> List<DayNumber> {
   claim result.size == @size

@@ -1,8 +1,10 @@
 // One town's timetable, by date.
 
-part upcoming, reminders, town_bytes
+part upcoming, reminders, stretch, town_bytes
 
+import hint
 import time { Date, DayNumber }
+import ./almanac { date_of }
 import ./calendar { Calendar }
 import ./lanes
 import ./order
@@ -35,6 +37,7 @@ pub type Town {
   calendar: Calendar,
   times: Adjusted,
   reach: Reach,
+  stretch: Stretch,
 }
   claim @calendar.size == @times.days.size()
 
@@ -89,7 +92,8 @@ fn assemble(
   require calendar.size == days.size()
 
   if survey is some(summary) and days.shows_order(summary, shifts) {
-    return Town { name, zone, calendar, reach: Reach {}, times: Adjusted(days, shifts) }
+    stretch = Stretch.of(calendar, zone)
+    return Town { name, zone, calendar, reach: Reach {}, stretch, times: Adjusted(days, shifts) }
   }
 
   if order.first_misplaced(calendar.days(), days, shifts) is some((day, lane)) {
@@ -97,7 +101,7 @@ fn assemble(
   }
 
   times = Adjusted(days, shifts)
-  Town { name, zone, calendar, reach: reach_of(times), times }
+  Town { name, zone, calendar, reach: reach_of(times), stretch: Stretch {}, times }
 }
 
 fn reach_of(times: Adjusted) -> Reach {

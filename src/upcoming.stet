@@ -9,9 +9,29 @@ pub data Countdown { event: Event, remaining: Duration }
 
 // Returns the first time that's after `now`. It fails if the town's present date is missing, or
 // another date that could hold that time. It never skips a gap.
-pub fn Town.next(self, now: Moment) -> Event fails Missing {
+pub inline fn Town.next(self, now: Moment) -> Event fails Missing {
+  tested claim if succeeds { result.at > now }
+
+  if @next_in_stretch(now) is some(event) { return event }
+
+  hint.cold_path()
+  @search_next(now)
+}
+
+// Returns what `next` does, and how long there is to wait for it.
+pub inline fn Town.countdown(self, now: Moment) -> Countdown fails Missing {
+  claim if succeeds {
+    result.remaining > 0s and now + result.remaining == result.event.at
+  }
+
+  event = @next(now)
+  Countdown { event, remaining: event.at - now }
+}
+
+fn Town.search_next(self, now: Moment) -> Event fails Missing {
   claim if succeeds { result.at > now }
 
+  hint.no_inline()
   present = @local_minute(now)
   start = present + 1
   var day = min(present.floor_div(minutes_per_day), @first_day_reaching(start))
@@ -26,16 +46,6 @@ pub fn Town.next(self, now: Moment) -> Event fails Missing {
     if start - day * minutes_per_day <= -minutes_per_day { panic("every stored day has a time") }
     day += 1
   }
-}
-
-// Returns what `next` does, and how long there is to wait for it.
-pub fn Town.countdown(self, now: Moment) -> Countdown fails Missing {
-  claim if succeeds {
-    result.remaining > 0s and now + result.remaining == result.event.at
-  }
-
-  event = @next(now)
-  Countdown { event, remaining: event.at - now }
 }
 
 // Returns the town's own date at a moment, whatever zone the phone is in.
@@ -61,12 +71,8 @@ inline fn Town.index_of(self, day: Int) -> Size {
 inline fn Town.event(self, day: DayNumber, prayer: Prayer, minute: Minute) -> Event {
   Event {
     prayer,
-    date: Date.from_day_number(day),
+    date: date_of(day),
     time: ClockTime { since_midnight: minute },
     at: Moment.from_seconds(60 * (day * minutes_per_day + minute - @zone.minutes_from_utc())),
   }
-}
-
-fn date_of(day: Int) -> Date {
-  Date.from_day_number(DayNumber.of(day) else fail Missing.outside_calendar)
 }

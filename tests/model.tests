@@ -8,19 +8,35 @@ import random
 import time { Date }
 import ./plain { PlainTown }
 
-// The dates are around the start of 1970, where a division that rounded toward 0 would show.
-fn random_schedules(edit rng: random.Rng) -> List<Schedule> {
+// A town has up to four dates before `middle`, and four from there on.
+data Era { middle: Date, has_gaps: Bool }
+
+// At the start of 1970, a division that rounded toward 0 would show. The others take the quick path
+// for towns with no gaps, up to each end of the years that it covers, and just past them.
+const eras = [
+  Era { middle: Date { year: 1970, month: 1, day: 1 }, has_gaps: true },
+  Era { middle: Date { year: 2027, month: 1, day: 1 }, has_gaps: true },
+  Era { middle: Date { year: 2028, month: 3, day: 1 }, has_gaps: false },
+  Era { middle: Date { year: 2020, month: 1, day: 4 }, has_gaps: false },
+  Era { middle: Date { year: 2020, month: 1, day: 5 }, has_gaps: false },
+  Era { middle: Date { year: 2064, month: 11, day: 5 }, has_gaps: false },
+  Era { middle: Date { year: 2064, month: 11, day: 6 }, has_gaps: false },
+]
+
+fn Era.date(self, day: Int) -> Date { Date.from_day_number(@middle.day_number() + day) }
+
+fn random_schedules(edit rng: random.Rng, era: Era) -> List<Schedule> {
   spread = [20, 97, 110, 170][rng.below(4)]
   first = [0, 100, 300][rng.below(3)]
   var schedules = List<Schedule>()
   for day in -4..4 {
-    if rng.below(6) == 0 { continue }
+    if era.has_gaps and rng.below(6) == 0 { continue }
     times = List.filled_by(8, lane => ClockTime {
       since_midnight: first + 170 * lane + rng.below(spread),
     })
 
     schedules.push(Schedule {
-      date: Date.from_day_number(day),
+      date: era.date(day),
       imsak: if rng.below(4) > 0 { times[0] } else { none },
       subuh: times[1],
       terbit: if rng.below(4) > 0 { times[2] } else { none },
@@ -43,9 +59,9 @@ fn random_adjustments(edit rng: random.Rng) -> Adjustments {
   Adjustments { imsak, subuh, terbit, dhuha, dzuhur, ashar, maghrib, isya }
 }
 
-fn random_towns(edit rng: random.Rng) -> (Town, PlainTown) {
+fn random_towns(edit rng: random.Rng, era: Era) -> (Town, PlainTown) {
   (zone, offset) = [(Zone.wib, 7h), (Zone.wita, 8h), (Zone.wit, 9h)][rng.below(3)]
-  schedules = random_schedules(edit rng)
+  schedules = random_schedules(edit rng, era)
   var town = Town("Anywhere", zone, schedules.reversed())
   var plain = PlainTown(schedules, offset, Adjustments {})
   for _ in 0..2 {
@@ -64,23 +80,24 @@ fn random_towns(edit rng: random.Rng) -> (Town, PlainTown) {
 }
 
 // Half of these are on one of the edges, or a microsecond to either side.
-fn random_moment(edit rng: random.Rng, edges: [Moment]) -> Moment {
+fn random_moment(edit rng: random.Rng, era: Era, edges: [Moment]) -> Moment {
   if rng.below(2) == 0 and rng.choice(edges) is some(edge) {
     return edge + 1us * (rng.below(3) - 1)
   }
 
-  Moment.from_seconds(rng.below(12 * 86_400) - 6 * 86_400)
+  era.date(-6).start_of_day() + 1s * rng.below(12 * 86_400)
 }
 
-fn midnights(plain: PlainTown) -> List<Moment> {
-  List.filled_by(11, day => Moment.epoch() + 24h * (day - 5) - plain.offset)
+fn midnights(plain: PlainTown, era: Era) -> List<Moment> {
+  List.filled_by(11, day => era.date(day - 5).start_of_day() - plain.offset)
 }
 
 test "schedules agree with the plain version" (seed: u32) {
   var rng = random.new(seed)
-  (town, plain) = random_towns(edit rng)
+  era = each(eras)
+  (town, plain) = random_towns(edit rng, era)
   for day in -5..5 {
-    date = Date.from_day_number(day)
+    date = era.date(day)
     if not plain.dates.has(date) {
       expect town.schedule(date) fails :date(missing) and missing == date
       continue
@@ -95,15 +112,16 @@ test "schedules agree with the plain version" (seed: u32) {
 
 test "the next time agrees with the plain version" (seed: u32) {
   var rng = random.new(seed)
-  (town, plain) = random_towns(edit rng)
-  edges = plain.events.map(event => event.at) + midnights(plain)
+  era = each(eras)
+  (town, plain) = random_towns(edit rng, era)
+  edges = plain.events.map(event => event.at) + midnights(plain, era)
   for _ in 0..40 {
-    now = random_moment(edit rng, edges)
+    now = random_moment(edit rng, era, edges)
 
     // The answer needs each date from the first that's still open to that of the next time.
     today = time.date(now + plain.offset)
     first = (plain.missing_between(now + 1us, now + 1m) + [today]).min() else today
-    last = plain.next(now)?.date else Date.from_day_number(10)
+    last = plain.next(now)?.date else era.date(10)
     if first.through(last).first_where(date => not plain.dates.has(date)) is some(missing) {
       expect town.next(now) fails :date(date) and date == missing
     } else {
@@ -114,7 +132,8 @@ test "the next time agrees with the plain version" (seed: u32) {
 
 test "alarms agree with the plain version" (seed: u32) {
   var rng = random.new(seed)
-  (town, plain) = random_towns(edit rng)
+  era = each(eras)
+  (town, plain) = random_towns(edit rng, era)
   for _ in 0..10 {
     reminders = List.filled_by(1 + rng.below(3), _ => Reminder {
       prayer: Prayer.all[rng.below(8)],
@@ -122,9 +141,9 @@ test "alarms agree with the plain version" (seed: u32) {
     })
 
     all = plain.alarms(reminders)
-    edges = all.map(alarm => alarm.at) + midnights(plain)
-    from = random_moment(edit rng, edges)
-    until = [from + 1h, from + 24h, random_moment(edit rng, edges)][rng.below(3)]
+    edges = all.map(alarm => alarm.at) + midnights(plain, era)
+    from = random_moment(edit rng, era, edges)
+    until = [from + 1h, from + 24h, random_moment(edit rng, era, edges)][rng.below(3)]
     missing = missing_for(plain, reminders, from, until - 1us)
     if missing.is_empty() {
       expect town.alarms(reminders, from, until) == all.filter(alarm => from <= alarm.at < until)

@@ -1,0 +1,57 @@
+// Turns a day's number into its date by a table, since working it out costs more than all the rest
+// of a countdown. Any day outside the table is still worked out.
+
+must not panic
+
+import arrays
+import hint
+import time { Date, DayNumber }
+import ./problems { Missing }
+
+// The table runs from 2020 to 2064. It takes 64 KB, of which an app reads a page or two.
+pub const first_day = 18_262
+pub const days = 1 << 14
+
+data Entry { year: u16, month: u8, day: u8 }
+  where year <= 9999 and 1 <= month <= 12 and 1 <= day <= last_day(year, month)
+
+// Unlike `time.days_in_month`, this lets the compiler drop its test of each Date that's made here.
+fn last_day(year: Int, month: Int) -> Int {
+  if month == 2 {
+    if year % 4 == 0 and (year % 100 != 0 or year % 400 == 0) { 29 } else { 28 }
+  } else if month == 4 or month == 6 or month == 9 or month == 11 {
+    30
+  } else {
+    31
+  }
+}
+
+const entries: [Entry; days] = arrays.filled_by(offset => entry_for(first_day + offset))
+
+fn entry_for(day: DayNumber) -> Entry {
+  date = Date.from_day_number(day)
+  Entry { year: u16(date.year), month: u8(date.month), day: u8(date.day) }
+}
+
+pub inline fn date_of(day: Int) -> Date fails Missing {
+  if first_day <= day < first_day + days { date_after(day - first_day) } else { work_out(day) }
+}
+
+// Returns the date that's this many days after the table's first.
+pub inline fn date_after(offset: Size) -> Date {
+  require offset < days
+
+  entry = entries[offset]
+  Date { year: entry.year, month: entry.month, day: entry.day }
+}
+
+fn work_out(day: Int) -> Date fails Missing {
+  hint.no_inline()
+  Date.from_day_number(DayNumber.of(day) else fail :outside_calendar)
+}
+
+test "every day in the table, and on either side of it, has its own date" {
+  for day in first_day - 400..first_day + days + 400 {
+    expect date_of(day) == Date.from_day_number(day)
+  }
+}

@@ -1,0 +1,64 @@
+// Quick answers for a town whose dates have no gap, whose days are all packed, and whose times all
+// stay on their own dates. Anywhere but on its last date, what's next is then today or tomorrow,
+// and no date can be missing. Each function here returns none if the general search is needed.
+
+part of town
+
+// From the midnight that starts a town's first date to the one that starts its last. It's empty for
+// any other kind of town, and for one with dates that aren't in the almanac.
+data Stretch {
+  // In minutes since 1970, in UTC.
+  start: i32 = 0,
+  minutes: u32 = 0,
+  // The first date's place in the almanac.
+  offset: u16 = 0,
+} where Int(offset) * minutes_per_day + minutes <= (almanac.days - 1) * minutes_per_day
+
+// This is for a town whose survey shows its order.
+fn Stretch.of(calendar: Calendar, zone: Zone) -> Stretch {
+  (first, last) = calendar.only_run() else return Stretch {}
+  if not (almanac.first_day <= first <= last < almanac.first_day + almanac.days) {
+    return Stretch {}
+  }
+
+  Stretch {
+    start: i32(first * minutes_per_day - zone.minutes_from_utc()),
+    minutes: u32((last - first) * minutes_per_day),
+    offset: u16(first - almanac.first_day),
+  }
+}
+
+// Returns the whole minutes from the stretch's start to an instant that's in it.
+inline fn Stretch.minutes_to(self, instant: Instant) -> u32? {
+  // An instant before the start wraps to a huge number. Dividing in two steps is quicker.
+  elapsed = u64.wrap(instant - Int(@start) * micros_per_minute)
+  minutes = (elapsed >> 8) / (micros_per_minute >> 8)
+  if minutes < @minutes { u32(minutes) } else { none }
+}
+
+inline fn Town.next_in_stretch(self, now: Moment) -> Event? {
+  tested claim if result is some(event) { event.at > now }
+
+  present = try @stretch.minutes_to(now.micros())
+  today = present / minutes_per_day
+  start = i16(present % minutes_per_day + 1)
+  if @times.first_packed_from(today, start) is some((lane, minute)) {
+    return @stretch.event(today, Prayer.all[lane], minute)
+  }
+
+  (lane, minute) = try @times.first_packed_from(today + 1, 0)
+  @stretch.event(today + 1, Prayer.all[lane], minute)
+}
+
+inline fn Stretch.event(self, index: u32, prayer: Prayer, minute: Minute) -> Event? {
+  require Int(@offset) + index < almanac.days
+
+  Event {
+    prayer,
+    date: almanac.date_after(Int(@offset) + index),
+    time: ClockTime { since_midnight: minute },
+    at: try Moment.checked_from_micros(
+      (Int(@start) + Int(index) * minutes_per_day + minute) * micros_per_minute
+    ),
+  }
+}
