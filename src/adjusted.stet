@@ -47,10 +47,15 @@ pub inline fn Adjusted.minute_in(self, index: Size, lane: Lane) -> Minute? {
   require index < @days.size()
   claim result == @minute(index, lane)
 
-  stored = @days.words[index]
-  if is_wide(stored) { return @wide_minutes(index)[lane] }
+  if is_wide(@days.words[index]) { return @wide_minutes(index)[lane] }
+  try @packed_minute_in(index, lane)
+}
 
-  word = lanes.add(stored, @amounts)
+// Does the same for a day that isn't wide.
+pub inline fn Adjusted.packed_minute_in(self, index: Size, lane: Lane) -> Int? {
+  require index < @days.size()
+
+  word = lanes.add(@days.words[index], @amounts)
   if lanes.is_used(word, lane) { Int(@origins[lane]) + lanes.value(word, lane) } else { none }
 }
 

@@ -57,8 +57,62 @@ inline fn Stretch.event(self, index: u32, prayer: Prayer, minute: Minute) -> Eve
     prayer,
     date: almanac.date_after(Int(@offset) + index),
     time: ClockTime { since_midnight: minute },
-    at: try Moment.checked_from_micros(
-      (Int(@start) + Int(index) * minutes_per_day + minute) * micros_per_minute
-    ),
+    at: try Moment.checked_from_micros(@instant(index, minute)),
   }
+}
+
+inline fn Stretch.instant(self, index: u32, minute: Int) -> Int {
+  (Int(@start) + Int(index) * minutes_per_day + minute) * micros_per_minute
+}
+
+// Returns what `next_alarms` does.
+inline fn Town.next_alarms_in_stretch(self, reminders: [Reminder], now: Moment) -> List<Alarm>? {
+  tested claim if result is some(alarms) {
+    every alarm in alarms { alarm.at > now }
+  }
+
+  // Those that are due soonest are all among `reminders[first..end]`, which is usually just one.
+  var soonest = Int.max_value(), first: Size = 0, end: Size = 0
+  for position, reminder in reminders {
+    at = (try @next_due(reminder, now)).at
+    if at < soonest { first = position }
+    if at <= soonest { end = position + 1 }
+    soonest = min(soonest, at)
+  }
+
+  if end == first + 1 and reminders.get(first) is some(reminder) {
+    return [try @alarm_in_stretch(reminder, try @next_due(reminder, now))]
+  }
+
+  var alarms = List<Alarm>()
+  for position in first..end {
+    reminder = reminders[position]
+    due = try @next_due(reminder, now)
+    if due.at == soonest { alarms.push(try @alarm_in_stretch(reminder, due)) }
+  }
+
+  alarms
+}
+
+// If neither today nor tomorrow has the prayer, `minute` is the end of tomorrow, and `at` is only
+// the earliest that the alarm could be.
+data Due { at: Int, index: u32, minute: Int }
+
+inline fn Town.next_due(self, reminder: Reminder, now: Moment) -> Due? {
+  (lane, before) = (Int(reminder.prayer), reminder.before.micros())
+  present = try @stretch.minutes_to(now.micros() + before)
+  var index = present / minutes_per_day
+  var minute = @times.packed_minute_in(index, lane) else 0
+  if minute <= present % minutes_per_day {
+    index += 1
+    minute = @times.packed_minute_in(index, lane) else minutes_per_day
+  }
+
+  Due { at: @stretch.instant(index, minute) - before, index, minute }
+}
+
+inline fn Town.alarm_in_stretch(self, reminder: Reminder, due: Due) -> Alarm? {
+  if not (0 <= due.minute < minutes_per_day) { return none }
+  event = try @stretch.event(due.index, reminder.prayer, due.minute)
+  Alarm { at: try Moment.checked_from_micros(due.at), reminder, event }
 }
