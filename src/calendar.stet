@@ -53,6 +53,20 @@ pub fn Calendar.new(days: [DayNumber]) -> Calendar {
   Calendar { runs, size: days.size }
 }
 
+// Returns none unless each day is after the one before.
+pub simd fn Calendar.of(days: [DayNumber]) -> Calendar? {
+  claim if result is some(calendar) { calendar.size == days.size }
+
+  first = days.first() else return Calendar {}
+  var strays = 0
+  for position, day in days { strays |= day - first - position }
+  if strays == 0 and days.last() is some(last) and last - first == days.size - 1 {
+    return Calendar { runs: [Run { first, last, start: 0 }], size: days.size }
+  }
+
+  if every i in 1..days.size { days[i - 1] < days[i] } { Calendar(days) } else { none }
+}
+
 pub inline fn Calendar.position(self, day: Int) -> Size? {
   claim if result is some(position) { position < @size and DayNumber.of(day) is not none }
 

@@ -14,7 +14,11 @@ test "every set of ten days agrees with a plain list" {
     }
 
     calendar = Calendar(days)
-    expect calendar.days() == days
+    expect calendar.days() == days and Calendar.of(days) == calendar
     for day in -6..=5 { expect calendar.position(day) == days.find(day) }
   }
+}
+
+test "days that are repeated or out of order make no calendar" {
+  expect Calendar.of(each([1, 1, 3, 4], [1, 3, 2, 4], [4, 3, 2, 1], [1, 2, 3, 3])) is none
 }

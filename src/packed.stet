@@ -8,8 +8,9 @@
 
 must not panic
 
-part adjusted, packed_bytes
+part adjusted, packed_bytes, packed_rows
 
+import arrays
 import bytes { Bytes }
 import ./lanes { Lane }
 import ./schedule { Adjustment, Minute, minutes_per_day }

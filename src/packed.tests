@@ -1,3 +1,5 @@
+import random
+
 // Jakarta's times on one day, all moved by the same number of minutes.
 fn day_moved_by(minutes: i16) -> Day {
   var day: Day = [none; 8]
@@ -79,4 +81,23 @@ test "the packed search agrees with a scan at every minute" {
     expected = minutes.find_where(time => time is some(minute) and minute >= start)
     expect adjusted.first_from(index, i16(start)).map(found => Int(found.0)) == expected
   }
+}
+
+test "rows pack as their days do, and unpack again" (seed: u32) {
+  var rng = random.new(seed)
+  (spread, gaps) = ([1, 97, 98, 300][rng.below(4)], rng.below(256))
+  first = [0, 2880 - spread - 70][rng.below(2)]
+  rows = List.filled_by(rng.below(12), _ => {
+    var row: Row = [unpublished; 8]
+    for lane in 0..8 {
+      if (gaps >> lane) & 1 == 1 and rng.below(4) > 0 { continue }
+      row[lane] = i16(first + 10 * lane + [0, spread - 1, rng.below(spread)][rng.below(3)])
+    }
+
+    row
+  })
+
+  days = rows.map(row => arrays.map(row, cell => Published.of(cell)))
+  expect Days.pack_rows(rows) == Days.pack(days)
+  expect Days.pack(days).rows() == rows
 }

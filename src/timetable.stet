@@ -6,6 +6,7 @@ import bytes { Bytes }
 import crc
 import csv
 import unicode
+import ./edition { Edition }
 import ./problems { Damaged, Missing, Refused }
 import ./schedule { Adjustments, Schedule }
 import ./sheet
@@ -31,7 +32,7 @@ pub fn Timetable.town_names(self) -> List<Text> { @towns.map((_, town) => town.n
 pub fn Timetable.add(edit self, name: Str, zone: Zone, schedules: [Schedule]) fails Refused {
   claim if fails { identical(self, old self) }
 
-  @put(@town_after_adding(name, zone, schedules))
+  @put(@town_after_adding(name, zone, spelling => Edition(spelling, schedules)))
 }
 
 // Adds each town in a CSV text, whose columns are in README.md. If any part of it is refused, none
@@ -39,8 +40,9 @@ pub fn Timetable.add(edit self, name: Str, zone: Zone, schedules: [Schedule]) fa
 pub fn Timetable.add_csv(edit self, text: Str) fails csv.ParseError | csv.RecordError | Refused {
   claim if fails { identical(self, old self) }
 
-  towns =
-    sheet.read_listings(text).map(each => @town_after_adding(each.name, each.zone, each.schedules))
+  towns = sheet.read_listings(text).map(
+    each => @town_after_adding(each.name, each.zone, spelling => Edition(spelling, each.schedules))
+  )
   for town in take towns { @put(town) }
 }
 
@@ -58,12 +60,18 @@ pub fn Timetable.remove(edit self, name: Str) fails Missing {
   @towns.retain((other, _) => other != key)
 }
 
-fn Timetable.town_after_adding(self, name: Str, zone: Zone, schedules: [Schedule]) -> Town {
-  town = @towns.get(unicode.name_key(name)) else return Town(name, zone, schedules)
+// `edition_for` is given the spelling of the town's name that a refusal should show.
+inline fn Timetable.town_after_adding(
+  self,
+  name: Str,
+  zone: Zone,
+  edition_for: fn(Str) -> Edition fails Refused,
+) -> Town {
+  town = @towns.get(unicode.name_key(name)) else return Town.publish(name, zone, edition_for(name))
 
   // Changing the zone would move the dates that are already stored.
   if zone != town.zone { fail Refused { town: name, reason: :conflicting_zones } }
-  town.updated(schedules)
+  town.updated(edition_for(town.name))
 }
 
 fn Timetable.put(edit self, take town: Town) {

@@ -6,6 +6,7 @@ import hint
 import time { Date, DayNumber }
 import ./almanac { date_of }
 import ./calendar { Calendar }
+import ./edition { Edition }
 import ./lanes
 import ./order
 import ./packed { Adjusted, Days, Shifts }
@@ -48,35 +49,21 @@ data Reach { first: Minute = 0, last: Minute = minutes_per_day - 1 }
 
 // Packs a town's published schedules, which may come in any order and have gaps.
 pub fn Town.new(name: Str, zone: Zone, schedules: [Schedule]) -> Town fails Refused {
-  var dates = List<DayNumber>(), days = List<packed.Day>()
-  for schedule in schedules.sorted_by(each => each.date.day_number()) {
-    date = schedule.date.day_number()
-    day = to_day(name, schedule)
-    if dates.last() is some(previous) and date <= previous {
-      if days.last() == day { continue }
-      fail Refused { town: name, reason: :conflicting_days(schedule.date) }
-    }
-
-    dates.push(date)
-    days.push(day)
-  }
-
-  packed_days = Days.pack(days)
-  assemble(name, zone, Calendar(dates), packed_days, packed_days.survey(), unadjusted)
+  Town.publish(name, zone, Edition(name, schedules))
 }
 
-// Returns this town with more schedules, which replace any that it has for the same dates.
-internal fn Town.updated(self, schedules: [Schedule]) -> Town {
+internal fn Town.publish(name: Str, zone: Zone, take edition: Edition) -> Town fails Refused {
+  Edition { calendar, days } = take edition
+  survey = days.survey()
+  assemble(name, zone, calendar, days, survey, unadjusted)
+}
+
+// Returns this town with a later edition's days, which replace any that it has for the same dates.
+internal fn Town.updated(self, edition: Edition) -> Town {
   claim if succeeds { result.adjustments() == @adjustments() }
 
-  replaced = Set.of(schedules.map(each => each.date))
-  var all = copy schedules
-  for index, date in @dates() {
-    if not replaced.has(date) { all.push(@published_at(index, date)) }
-  }
-
-  var town = Town(@name, @zone, all)
-  town.adjust(@adjustments())
+  var town = Town.publish(@name, @zone, edition.laid_over(@calendar, @times.days))
+  if @times.shifts != unadjusted { town.adjust(@adjustments()) }
   town
 }
 
@@ -146,29 +133,12 @@ pub fn Town.schedule(self, date: Date) -> Schedule fails Missing {
 pub fn Town.published(self, date: Date) -> Schedule fails Missing {
   claim fails == (@calendar.position(date.day_number()) is none)
 
-  @published_at(@calendar.position(date.day_number()) else fail :date(date), date)
-}
-
-fn Town.published_at(self, index: Size, date: Date) -> Schedule {
-  require index < @calendar.size
-
+  index = @calendar.position(date.day_number()) else fail :date(date)
   to_schedule(date, lane => @times.days.published(index, lane))
 }
 
 // Lists the dates that the town has, in order.
 pub fn Town.dates(self) -> List<Date> { @calendar.days().map(day => Date.from_day_number(day)) }
-
-// A prayer's lane is its position in Prayer.
-fn to_day(town: Str, schedule: Schedule) -> packed.Day {
-  var day: packed.Day = [none; lanes.count]
-  for lane, prayer in Prayer.all {
-    clock = schedule.get(prayer) else continue
-    day[lane] = packed.Published.of(i16(clock.since_midnight))
-      else fail Refused { town, reason: :out_of_range(schedule.date, prayer) }
-  }
-
-  day
-}
 
 fn to_shifts(adjustments: Adjustments) -> Shifts {
   Adjustments { imsak, subuh, terbit, dhuha, dzuhur, ashar, maghrib, isya } = adjustments

@@ -1,4 +1,4 @@
-import jadwal { Adjustments, Missing, Refused, Schedule, Timetable }
+import jadwal { Adjustments, ClockTime, Missing, Refused, Schedule, Timetable }
 import ./helpers { clock, january, ordinary_day }
 
 fn two_towns() -> Timetable {
@@ -56,4 +56,28 @@ test "a removed town is missing" {
   timetable.remove("kota bogor")
   expect timetable.town_names() == ["Ambon"]
   expect timetable.town("Kota Bogor") fails :town(_)
+}
+
+test "editions add up to the latest schedule for each date" (editions: List<List<(u8, u8)>>) {
+  var timetable = Timetable(), latest = Map<Int, Schedule>()
+  timetable.add("Ambon", :wit, [])
+  for edition in editions.first_items(4) {
+    // An isya that's over 96 minutes from the others makes a wide day.
+    days = Map.of(
+      edition,
+      ((day, delay)) => (
+        Int(day % 12),
+        Schedule {
+          ..ordinary_day(day % 12),
+          isya: ClockTime { since_midnight: 1171 + Int(delay) / 2 },
+        },
+      ),
+    )
+
+    timetable.add("Ambon", :wit, days.values())
+    for day, schedule in days { latest[day] = schedule }
+    town = timetable.town("Ambon")
+    expect town.dates().map(date => town.published(date))
+      == latest.values().sorted_by(each => each.date)
+  }
 }

@@ -1,0 +1,68 @@
+// Packs and unpacks many days at once, a whole day to a vector.
+
+part of packed
+
+pub const unpublished = -1
+
+// A Day without optionals, which a vector can hold.
+pub type Cell = i16 where unpublished <= it < 2 * minutes_per_day
+pub type Row = [Cell; lanes.count]
+
+// Returns what `pack` would for the same days.
+pub fn Days.pack_rows(rows: [Row]) -> Days {
+  claim result.size() == rows.size
+
+  pack_if_none_is_wide(rows)
+    else Days.pack(rows.map(row => arrays.map(row, cell => Published.of(cell))))
+}
+
+simd fn pack_if_none_is_wide(rows: [Row]) -> Days? {
+  claim if result is some(days) { days.size() == rows.size }
+
+  // As a u16, an unpublished time is later than any other.
+  var lowest = [u16.max_value(); lanes.count], highest = [i16(unpublished); lanes.count]
+  for row in rows {
+    for lane in 0..lanes.count { lowest[lane] = min(lowest[lane], u16.wrap(row[lane])) }
+    for lane in 0..lanes.count { highest[lane] = max(highest[lane], row[lane]) }
+  }
+
+  var earliest: Earliest = [0; lanes.count]
+  for lane in 0..lanes.count {
+    earliest[lane] = Published.of(i16.wrap(lowest[lane])) else 0
+    if highest[lane] - earliest[lane] > max_offset { return none }
+  }
+
+  Days { earliest, words: rows.map(row => pack_row(row, earliest)), wide: [] }
+}
+
+inline fn pack_row(row: Row, earliest: Earliest) -> u64 {
+  var bytes = [u8(0); lanes.count]
+  for lane in 0..lanes.count {
+    bytes[lane] = u8.wrap(if row[lane] < 0 { 0 } else { row[lane] - earliest[lane] + lanes.guard })
+  }
+
+  lanes.from_bytes(bytes)
+}
+
+// Returns every day's published times.
+pub simd fn Days.rows(self) -> List<Row> {
+  claim result.size == @size()
+
+  earliest = @earliest
+  @words.map(word => if is_wide(word) {
+    arrays.map(@wide[wide_index(word)], minute => minute else unpublished)
+  } else {
+    unpack_row(word, earliest)
+  })
+}
+
+inline fn unpack_row(word: u64, earliest: Earliest) -> Row {
+  bytes = word.le_bytes()
+  var row: Row = [0; lanes.count]
+  for lane in 0..lanes.count {
+    byte = i16(bytes[lane])
+    row[lane] = if byte < lanes.guard { unpublished } else { earliest[lane] + byte - lanes.guard }
+  }
+
+  row
+}
