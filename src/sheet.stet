@@ -1,10 +1,15 @@
 // Reads an authority's timetable from CSV, with a row for each town and date.
 
+part scan
+
 import csv
 import time { Date }
 import unicode
+import ./edition { Edition, Rows }
+import ./lanes
+import ./packed
 import ./problems { Refused }
-import ./schedule { ClockTime, Schedule }
+import ./schedule { ClockTime, Prayer, Schedule }
 import ./town { Zone }
 
 pub data Listing { name: Text, zone: Zone, schedules: List<Schedule> = [] }
@@ -31,9 +36,7 @@ Row is csv.Csv
 
 // Returns one listing for each town, however its rows are spread through the text.
 pub fn read_listings(text: Str) -> List<Listing> {
-  var reader = csv.named_reader(text, csv.guess_separator(text))
-  reader.rename_columns(heading => column_for(heading.trim().lower_ascii()))
-
+  var reader = open(text, csv.guess_separator(text))
   var listings = List<Listing>(), positions = Map<Text, Size>()
   while reader.next() {
     if reader.row.all(cell => cell.is_blank()) { continue }
@@ -58,6 +61,12 @@ pub fn read_listings(text: Str) -> List<Listing> {
   }
 
   listings
+}
+
+fn open(text: Str, separator: csv.Separator) -> csv.Reader {
+  var reader = csv.named_reader(text, separator)
+  reader.rename_columns(heading => column_for(heading.trim().lower_ascii()))
+  reader
 }
 
 // Indonesian timetables use both the traditional spellings and the dictionary's.

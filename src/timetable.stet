@@ -40,9 +40,14 @@ pub fn Timetable.add(edit self, name: Str, zone: Zone, schedules: [Schedule]) fa
 pub fn Timetable.add_csv(edit self, text: Str) fails csv.ParseError | csv.RecordError | Refused {
   claim if fails { identical(self, old self) }
 
-  towns = sheet.read_listings(text).map(
-    each => @town_after_adding(each.name, each.zone, spelling => Edition(spelling, each.schedules))
-  )
+  towns = if sheet.scan_listings(text) is some(listings) {
+    listings.map(each => @town_after_adding(each.name, each.zone, _ => each.edition))
+  } else {
+    sheet.read_listings(text).map(each => {
+      @town_after_adding(each.name, each.zone, spelling => Edition(spelling, each.schedules))
+    })
+  }
+
   for town in take towns { @put(town) }
 }
 

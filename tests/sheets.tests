@@ -66,3 +66,9 @@ test "one refused town keeps the whole file out" {
   ) fails Refused { town: "Jakarta", .. }
   expect timetable.town_names().is_empty()
 }
+
+test "a quoted name may hold the separator" {
+  var timetable = Timetable()
+  timetable.add_csv("{header}\"Bogor, Kota\",WIB,2027-01-01,{times}")
+  expect timetable.town("Bogor, Kota").published(january(1)) == ordinary_day(1)
+}

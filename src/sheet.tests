@@ -1,0 +1,94 @@
+// Compares the scanner with lib/csv's reader, on sheets in many styles and with random damage.
+
+import random
+
+fn pick<T: Copy>(edit rng: random.Rng, choices: [T]) -> T { choices[rng.below(choices.size)] }
+
+data Style { separator: Text, ending: Text, quote: Text, colon: Text, seconds: Text, digits: Int }
+
+fn Style.line(self, cells: [Text]) -> Text {
+  cells.map(cell => "{@quote}{cell}{@quote}").join(@separator) + @ending
+}
+
+fn Style.time(self, minute: Int) -> Text {
+  clock = "{(minute / 60 % 24).zero_pad(@digits)}{@colon}{(minute % 60).zero_pad(2)}{@seconds}"
+  if minute >= 1440 { "{clock}+1" } else { clock }
+}
+
+fn random_sheet(edit rng: random.Rng) -> Text {
+  style = Style {
+    separator: pick(edit rng, [",", ",", ";", "\t", "|"]),
+    ending: pick(edit rng, ["\n", "\r\n"]),
+    quote: pick(edit rng, ["", "", "\""]),
+    colon: pick(edit rng, [":", "."]),
+    seconds: pick(edit rng, ["", "", ":00"]),
+    digits: pick(edit rng, [2, 2, 1]),
+  }
+
+  var order = List.filled_by(11 + rng.below(2), column => column)
+  if rng.below(2) == 0 { rng.shuffle(edit order) }
+  headings =
+    "town,Zone,date,imsak,subuh,terbit,duha,dzuhur,ashar,maghrib, isya,no".split(',').list()
+  var text =
+    pick(edit rng, ["", "\u{feff}"]) + style.line(order.map(column => "{headings[column]}"))
+
+  for _ in 0..1 + rng.below(4) {
+    town = pick(edit rng, ["Kota 1", "Kota 2", " KOTA 1", "Bénoa", "Kab. {"Ogan ".repeat(40)}"])
+    (gaps, first) = (pick(edit rng, [0, 0, 1, 13]), pick(edit rng, [50, 240, 590]))
+    var day = pick(edit rng, [-3, 20_810, 20_875, 21_240])
+    for number in 0..rng.below(16) {
+      day += pick(edit rng, [1, 1, 1, 1, 1, 1, 0, 30, -2])
+      var cells: List<Text> = [town, "WIB", "{Date.from_day_number(day)}"]
+      for lane in 0..8 {
+        cells.push(
+          if (gaps >> lane) & 1 == 1 {
+            ""
+          } else {
+            style.time(first + 120 * lane + day.floor_mod(20))
+          }
+        )
+      }
+
+      cells.push("{number}")
+      text.add(style.line(order.map(column => cells[column])))
+    }
+
+    text.add(pick(edit rng, ["", "", style.ending, style.line(order.map(_ => " "))]))
+  }
+
+  if rng.below(2) == 0 { text } else { text.trim_suffix(style.ending) }
+}
+
+fn plain_listings(text: Str) -> List<PackedListing>? {
+  read_listings(text).map(each => PackedListing {
+    name: each.name,
+    zone: each.zone,
+    edition: Edition(each.name, each.schedules),
+  }) catch _ {
+    none
+  }
+}
+
+test "a sheet is scanned as it's read, and accepted or refused alike" (seed: u32) {
+  var rng = random.new(seed)
+  text = random_sheet(edit rng)
+  expect scan_listings(text) == plain_listings(text)
+}
+
+test "a damaged sheet is never scanned as anything but what it's read as" (seed: u32) {
+  var rng = random.new(seed)
+  text = random_sheet(edit rng)
+  for _ in 0..8 {
+    var damaged = copy text.bytes
+    at = rng.below(damaged.size)
+    byte = pick(edit rng, "0123456789/:.,;-+\" \t\r\nT\u{b}".bytes)
+    match rng.below(4) {
+      0 => damaged.insert(at, byte)
+      1 => damaged.remove(at)
+      else => damaged[at] = byte
+    }
+
+    sheet = damaged.utf8() else continue
+    if scan_listings(sheet) is some(listings) { expect listings == plain_listings(sheet) }
+  }
+}
