@@ -4,9 +4,8 @@ part of packed
 
 pub const unpublished = -1
 
-// A Day without optionals, which a vector can hold.
-pub type Cell = i16 where unpublished <= it < 2 * minutes_per_day
-pub type Row = [Cell; lanes.count]
+// A Day without optionals, which a vector can hold. Each number is Published, or `unpublished`.
+pub type Row = [i16; lanes.count]
 
 // Returns what `pack` would for the same days.
 pub fn Days.pack_rows(rows: [Row]) -> Days {
@@ -29,7 +28,7 @@ simd fn pack_if_none_is_wide(rows: [Row]) -> Days? {
   var earliest: Earliest = [0; lanes.count]
   for lane in 0..lanes.count {
     earliest[lane] = Published.of(i16.wrap(lowest[lane])) else 0
-    if highest[lane] - earliest[lane] > max_offset { return none }
+    if highest[lane] > min(earliest[lane] + max_offset, 2 * minutes_per_day - 1) { return none }
   }
 
   Days { earliest, words: rows.map(row => pack_row(row, earliest)), wide: [] }
@@ -49,19 +48,28 @@ pub simd fn Days.rows(self) -> List<Row> {
   claim result.size == @size()
 
   earliest = @earliest
-  @words.map(word => if is_wide(word) {
-    arrays.map(@wide[wide_index(word)], minute => minute else unpublished)
-  } else {
-    unpack_row(word, earliest)
-  })
+  var rows = List<Row>.filled(@size(), [0; lanes.count])
+  for index, word in @words {
+    if is_wide(word) {
+      rows[index] = arrays.map(@wide[wide_index(word)], minute => minute else unpublished)
+    } else {
+      rows[index] = unpack_row(word, earliest)
+    }
+  }
+
+  rows
 }
 
 inline fn unpack_row(word: u64, earliest: Earliest) -> Row {
-  bytes = word.le_bytes()
+  var bytes = [u8(0); lanes.count], minutes = [i16(0); lanes.count]
+  bytes.store_le64(0, word)
+  for lane in 0..lanes.count {
+    minutes[lane] = earliest[lane] + i16(bytes[lane] & lanes.max_value)
+  }
+
   var row: Row = [0; lanes.count]
   for lane in 0..lanes.count {
-    byte = i16(bytes[lane])
-    row[lane] = if byte < lanes.guard { unpublished } else { earliest[lane] + byte - lanes.guard }
+    row[lane] = if bytes[lane] < lanes.guard { unpublished } else { minutes[lane] }
   }
 
   row

@@ -12,7 +12,7 @@ pub data PackedListing { name: Text, zone: Zone, edition: Edition }
 
 // Returns what `read_listings` would, with each town's days packed.
 pub fn scan_listings(text: Str) -> List<PackedListing>? {
-  separator = csv.guess_separator(text)
+  separator = csv.guess_separator(first_lines(text))
   names = (open(text, separator) catch _ { return none }).names
   columns = try Columns.find(names)
 
@@ -24,6 +24,7 @@ pub fn scan_listings(text: Str) -> List<PackedListing>? {
   var drafts = Drafts()
   while not rest.is_empty() {
     (line, after) = cut_line(rest)
+    whole_line = rest.bytes.first_items(rest.size - after.size)
     rest = after
     if line.is_empty() { continue }
     if not split(line, separator, edit cells) or cells.size != names.size { return none }
@@ -32,9 +33,28 @@ pub fn scan_listings(text: Str) -> List<PackedListing>? {
     record = try columns.read(cells)
     if not drafts.turn_to(record.town, record.zone) { return none }
     drafts.batch.push(record.date.day_number(), record.row)
+
+    // A pattern isn't worth making unless the next row is for the same town.
+    town = try cells.get(columns.town)
+    if rest.bytes.slice(town.start, town.start + town.text.size) == town.text.bytes
+        and Pattern.of(whole_line, cells, columns, record.row) is some(pattern) {
+      rest = try rest.slice(pattern.read_rows(rest, edit drafts.batch), rest.size)
+    }
   }
 
   drafts.finish()
+}
+
+// The separator is guessed from 20 rows, but the guess takes most of a millisecond if it's given
+// more.
+fn first_lines(text: Str) -> Str {
+  var rest = text, rows = 0
+  while rows < 24 and not rest.is_empty() {
+    (line, after) = cut_line(rest)
+    (rest, rows) = (after, rows + Int(not line.is_blank()))
+  }
+
+  text.first_bytes(text.size - rest.size)
 }
 
 // Returns the first line without its ending, and what follows that.
@@ -68,19 +88,21 @@ fn split(line: Str, separator: csv.Separator, edit cells: List<Cell>) -> Bool {
 }
 
 // Where each field is among a row's cells.
-data Columns { town: Size, zone: Size, date: Size, times: [Size; lanes.count] }
+data Columns { town: Size, zone: Size, date: Size, times: [Size; lanes.count], others: List<Size> }
 
 data Record { town: Str, zone: Zone, date: Date, row: packed.Row }
 
 fn Columns.find(names: [Text]) -> Columns? {
   var times: [Size; lanes.count] = [0; lanes.count]
   for lane, prayer in Prayer.all { times[lane] = try names.find(prayer.name) }
-  Columns {
-    town: try names.find("town"),
-    zone: try names.find("zone"),
-    date: try names.find("date"),
-    times,
+  (town, zone, date) = (try names.find("town"), try names.find("zone"), try names.find("date"))
+
+  var others = List<Size>()
+  for column in 0..names.size {
+    if not [town, zone, date].has(column) and not times.has(column) { others.push(column) }
   }
+
+  Columns { town, zone, date, times, others }
 }
 
 fn Columns.read(self, cells: [Cell]) -> Record? {

@@ -1,15 +1,17 @@
 // Reads an authority's timetable from CSV, with a row for each town and date.
 
-part scan
+part scan, pattern
 
 import csv
-import time { Date }
+import hint
+import masks
+import time { Date, DayNumber }
 import unicode
 import ./edition { Edition, Rows }
 import ./lanes
 import ./packed
 import ./problems { Refused }
-import ./schedule { ClockTime, Prayer, Schedule }
+import ./schedule { ClockTime, Prayer, Schedule, minutes_per_day }
 import ./town { Zone }
 
 pub data Listing { name: Text, zone: Zone, schedules: List<Schedule> = [] }

@@ -92,3 +92,33 @@ test "a damaged sheet is never scanned as anything but what it's read as" (seed:
     if scan_listings(sheet) is some(listings) { expect listings == plain_listings(sheet) }
   }
 }
+
+test "no byte of a row that's read by a pattern goes unchecked" {
+  set_time_limit(120s)
+  (heading, row) = each(
+    (
+      "town,zone,date,imsak,subuh,terbit,dhuha,dzuhur,ashar,maghrib,isya\n",
+      "Kota 1,WIB,2027-02-DD,04:13,04:23,05:42,06:12,12:03,15:29,18:17,20:31\n",
+    ),
+    (
+      "no;subuh;isya;date;imsak;terbit;dhuha;dzuhur;ashar;maghrib;zone;town\r\n",
+      "DD;4.23;20.31.00;2028-02-DD;; 5.42;;12.03;15.29;18.17;WIT;\"Kota 1\"\r\n",
+    ),
+  )
+
+  // The blank lines at the end leave the margin that a pattern needs.
+  text = "{heading}{row.replace("DD", "01")}{row.replace("DD", "20")}{"\n".repeat(margin)}"
+  expect scan_listings(text) is some(listings) and listings == plain_listings(text)
+  for at in heading.size + row.size..heading.size + 2 * row.size {
+    for byte in "0123456789/:.,;-\" \r\nT".bytes {
+      var damaged = copy text.bytes
+      damaged[at] = byte
+      sheet = try damaged.utf8()
+
+      // The scanner leaves a quoted separator or line break to the reader.
+      is_quoted = text[..at].count("\"") % 2 == 1 and text[at] != '"'
+      is_left = is_quoted and byte is ';' | '\r' | '\n'
+      expect scan_listings(sheet) == if is_left { none } else { plain_listings(sheet) }
+    }
+  }
+}
