@@ -123,14 +123,14 @@ fn Columns.read(self, cells: [Cell]) -> Record? {
 data Draft { name: Text, zone: Zone, first: Edition? = none, others: Rows = Rows() }
 
 // `batch` has the rows that have been read since the town last changed.
-type Drafts { by_key: Map<Text, Draft> = Map(), current: Size? = none, batch: Rows = Rows() }
+type Drafts { by_key: Map<NameKey, Draft> = Map(), current: Size? = none, batch: Rows = Rows() }
 
 fn Drafts.new() -> Drafts { Drafts {} }
 
 // Makes `batch` the place for this town's rows. Returns false if the town has another zone, or the
 // last town's rows conflict.
 fn Drafts.turn_to(edit self, name: Str, zone: Zone) -> Bool {
-  position = @by_key.position_or_insert(unicode.name_key(name), Draft { name, zone })
+  position = @by_key.position_or_insert(NameKey(name), Draft { name, zone })
   if @current != position and not @end_batch() { return false }
   @current = position
   @by_key.value_at(position).zone == zone

@@ -9,6 +9,7 @@ import time { Date, DayNumber }
 import unicode
 import ./edition { Edition, Rows }
 import ./lanes
+import ./names { NameKey }
 import ./packed
 import ./problems { Refused }
 import ./schedule { ClockTime, Prayer, Schedule, minutes_per_day }

@@ -5,15 +5,15 @@ part saving
 import bytes { Bytes }
 import crc
 import csv
-import unicode
 import ./edition { Edition }
+import ./names { NameKey }
 import ./problems { Damaged, Missing, Refused }
 import ./schedule { Adjustments, Schedule }
 import ./sheet
 import ./town { SavedTown, Town, Zone }
 import ./wire
 
-pub type Timetable { towns: Map<Text, Town> }
+pub type Timetable { towns: Map<NameKey, Town> }
 
 pub fn Timetable.new() -> Timetable { Timetable { towns: Map() } }
 
@@ -21,7 +21,7 @@ pub fn Timetable.new() -> Timetable { Timetable { towns: Map() } }
 pub fn Timetable.town(self, name: Str) -> read Town fails Missing {
   from self
 
-  @towns.get(unicode.name_key(name)) else fail :town(name)
+  @towns.get(NameKey(name)) else fail :town(name)
 }
 
 // Lists the towns in the order they were added.
@@ -55,12 +55,12 @@ pub fn Timetable.add_csv(edit self, text: Str) fails csv.ParseError | csv.Record
 pub fn Timetable.adjust(edit self, name: Str, adjustments: Adjustments) fails Missing | Refused {
   claim if fails { identical(self, old self) }
 
-  edit town = @towns.get(unicode.name_key(name)) else fail Missing.town(name)
+  edit town = @towns.get(NameKey(name)) else fail Missing.town(name)
   town.adjust(adjustments)
 }
 
 pub fn Timetable.remove(edit self, name: Str) fails Missing {
-  key = unicode.name_key(name)
+  key = NameKey(name)
   if not @towns.has(key) { fail :town(name) }
   @towns.retain((other, _) => other != key)
 }
@@ -72,7 +72,7 @@ inline fn Timetable.town_after_adding(
   zone: Zone,
   edition_for: fn(Str) -> Edition fails Refused,
 ) -> Town {
-  town = @towns.get(unicode.name_key(name)) else return Town.publish(name, zone, edition_for(name))
+  town = @towns.get(NameKey(name)) else return Town.publish(name, zone, edition_for(name))
 
   // Changing the zone would move the dates that are already stored.
   if zone != town.zone { fail Refused { town: name, reason: :conflicting_zones } }
@@ -80,6 +80,6 @@ inline fn Timetable.town_after_adding(
 }
 
 fn Timetable.put(edit self, take town: Town) {
-  key = unicode.name_key(town.name)
+  key = NameKey(town.name)
   @towns[key] = town
 }

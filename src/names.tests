@@ -1,0 +1,39 @@
+test "every ASCII character, anywhere in a name of any size, gets Unicode's key" {
+  for size in 1..36 {
+    for at in [0, size / 2, size - 1] {
+      for byte in 0..128 {
+        var bytes = List.filled(size, u8('Q'))
+        bytes[at] = u8(byte)
+        name = try bytes.utf8()
+        expect NameKey(name) == from_any_name(name)
+      }
+    }
+  }
+}
+
+test "names share a key only if Unicode says so" {
+  long = "Kabupaten Kepulauan Siau Tagulandang Biaro"
+  names: List<Text> = [
+    "",
+    " ",
+    "kota",
+    "KOTA\u{a0}",
+    "\u{212a}ota",
+    "kota\u{0}",
+    "Bénoa",
+    "BE\u{301}NOA",
+    "Benoa",
+    long,
+    long.upper_ascii(),
+    long[..31],
+    "{long[..31]} ",
+    long[..32],
+    long[..30],
+  ]
+
+  for a in names {
+    for b in names {
+      expect (NameKey(a) == NameKey(b)) == (unicode.name_key(a) == unicode.name_key(b))
+    }
+  }
+}
