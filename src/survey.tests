@@ -10,13 +10,13 @@ fn word_of(values: [u8?; 8]) -> u64 {
 }
 
 test "one word is noticed, wherever it is in a list of any size" {
-  for size in 1..14 {
+  for size in 1..26 {
     for at in 0..size {
       var words = List.filled(size, word_of([none, 5, 5, 5, 5, 5, 5, 5]))
       words[at] = word_of([7, 5, 9, 2, none, 5, 5, 96])
       survey = Survey.of(words)
-      expect survey.highest_in(7) == 96 and survey.least_rise[2] == level - 7
-      expect lanes.is_used(survey.ever, 0) and survey.always_has(3) and not survey.always_has(4)
+      expect survey.highest_in(7) == 96 and survey.fall[2] == lanes.guard + 7
+      expect survey.used[0] == lanes.guard + 7 and survey.always_has(3) and not survey.always_has(4)
     }
   }
 }

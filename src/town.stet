@@ -121,7 +121,7 @@ pub fn Town.adjustments(self) -> Adjustments {
 }
 
 // Returns a date's times with the town's adjustments.
-pub fn Town.schedule(self, date: Date) -> Schedule fails Missing {
+pub inline fn Town.schedule(self, date: Date) -> Schedule fails Missing {
   claim fails == (@calendar.position(date.day_number()) is none)
 
   index = @calendar.position(date.day_number()) else fail :date(date)
