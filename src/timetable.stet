@@ -32,7 +32,7 @@ pub fn Timetable.town_names(self) -> List<Text> { @towns.map((_, town) => town.n
 pub fn Timetable.add(edit self, name: Str, zone: Zone, schedules: [Schedule]) fails Refused {
   claim if fails { identical(self, old self) }
 
-  @put(@town_after_adding(name, zone, spelling => Edition(spelling, schedules)))
+  @put(@town_with_schedules(name, zone, schedules))
 }
 
 // Adds each town in a CSV text, whose columns are in README.md. If any part of it is refused, none
@@ -40,12 +40,16 @@ pub fn Timetable.add(edit self, name: Str, zone: Zone, schedules: [Schedule]) fa
 pub fn Timetable.add_csv(edit self, text: Str) fails csv.ParseError | csv.RecordError | Refused {
   claim if fails { identical(self, old self) }
 
-  towns = if sheet.scan_listings(text) is some(listings) {
-    listings.map(each => @town_after_adding(each.name, each.zone, _ => each.edition))
+  var towns = List<Town>()
+  if take sheet.scan_listings(text) is some(listings) {
+    towns.reserve_exact(listings.size)
+    for each in take listings {
+      towns.push(@town_with_edition(each.name, each.zone, take each.edition))
+    }
   } else {
-    sheet.read_listings(text).map(each => {
-      @town_after_adding(each.name, each.zone, spelling => Edition(spelling, each.schedules))
-    })
+    for each in take sheet.read_listings(text) {
+      towns.push(@town_with_schedules(each.name, each.zone, each.schedules))
+    }
   }
 
   for town in take towns { @put(town) }
@@ -65,18 +69,25 @@ pub fn Timetable.remove(edit self, name: Str) fails Missing {
   @towns.retain((other, _) => other != key)
 }
 
-// `edition_for` is given the spelling of the town's name that a refusal should show.
-inline fn Timetable.town_after_adding(
-  self,
-  name: Str,
-  zone: Zone,
-  edition_for: fn(Str) -> Edition fails Refused,
-) -> Town {
-  town = @towns.get(NameKey(name)) else return Town.publish(name, zone, edition_for(name))
+fn Timetable.town_with_schedules(self, name: Str, zone: Zone, schedules: [Schedule]) -> Town {
+  town = @stored(name, zone) else return Town(name, zone, schedules)
+  town.updated(Edition(town.name, schedules))
+}
+
+fn Timetable.town_with_edition(self, name: Str, zone: Zone, take edition: Edition) -> Town {
+  town = @stored(name, zone) else return Town.publish(name, zone, edition)
+  town.updated(edition)
+}
+
+// Returns the town that more days would be added to, if it's already here.
+fn Timetable.stored(self, name: Str, zone: Zone) -> read Town? fails Refused {
+  from self
+
+  town = try @towns.get(NameKey(name))
 
   // Changing the zone would move the dates that are already stored.
   if zone != town.zone { fail Refused { town: name, reason: :conflicting_zones } }
-  town.updated(edition_for(town.name))
+  town
 }
 
 fn Timetable.put(edit self, take town: Town) {
