@@ -54,6 +54,8 @@ pub inline fn Adjusted.minute_in(self, index: Size, lane: Lane) -> Minute? {
 // Does the same for a day that isn't wide.
 pub inline fn Adjusted.packed_minute_in(self, index: Size, lane: Lane) -> Int? {
   require index < @days.size()
+  proved require @days.is_packed(index)
+  claim result == @minute(index, lane)
 
   word = lanes.add(@days.words[index], @amounts)
   if lanes.is_used(word, lane) { Int(@origins[lane]) + lanes.value(word, lane) } else { none }
@@ -102,6 +104,14 @@ pub inline fn Adjusted.first_from(self, index: Size, start: i16) -> (Lane, Minut
 // Does the same for a day that isn't wide.
 pub inline fn Adjusted.first_packed_from(self, index: Size, start: i16) -> (Lane, Minute)? {
   require index < @days.size(), -4 * minutes_per_day <= start <= 4 * minutes_per_day
+  proved require @days.is_packed(index)
+
+  claim if result is some((lane, minute)) { @minute(index, lane) == minute and minute >= start }
+  claim every lane in 0..8 {
+    if @minute(index, lane) is some(minute) and minute >= start {
+      result is some((first, _)) and first <= lane
+    }
+  }
 
   // Every value reaches 0 and none reaches the guard, so clamping doesn't change a comparison.
   var thresholds = [u8(0); lanes.count]

@@ -56,11 +56,23 @@ pub fn Calendar.new(days: [DayNumber]) -> Calendar {
 // Returns none unless each day is after the one before.
 pub simd fn Calendar.of(days: [DayNumber]) -> Calendar? {
   claim if result is some(calendar) { calendar.size == days.size }
+  claim if result is some(calendar) {
+    every day: Int {
+      if calendar.position(day) is some(position) { days[position] == day }
+    }
+  }
 
   first = days.first() else return Calendar {}
   var strays = 0
-  for position, day in days { strays |= day - first - position }
-  if strays == 0 and days.last() is some(last) and last - first == days.size - 1 {
+  for position, day in days {
+    invariant if strays == 0 {
+      every i in 0..position { days[i] == first + i }
+    }
+
+    strays |= day - first - position
+  }
+
+  if strays == 0 and days.last() is some(last) {
     return Calendar { runs: [Run { first, last, start: 0 }], size: days.size }
   }
 
@@ -76,21 +88,34 @@ pub inline fn Calendar.position(self, day: Int) -> Size? {
 
 // Returns the first day and the last, if there's no gap between them.
 pub inline fn Calendar.only_run(self) -> (DayNumber, DayNumber)? {
+  claim if result is some((first, last)) { last - first + 1 == @size }
+
   if @runs is [run] { (run.first, run.last) } else { none }
 }
 
 // Lists the days in order.
 pub fn Calendar.days(self) -> List<DayNumber> {
-  claim result.size == @size
+  claim result.size == @size and is_rising(result)
 
   var days = List<DayNumber>()
   for i, run in @runs {
     invariant days.size == if i == 0 { 0 } else { @runs[i - 1].end() }
+    invariant is_rising(days) and every day in days { i > 0 and day <= @runs[i - 1].last }
 
-    for day in run.first..run.last + 1 { days.push(day) }
+    for day in run.first..run.last + 1 {
+      invariant is_rising(days) and every earlier in days { earlier < day }
+
+      days.push(day)
+    }
   }
 
   days
+}
+
+pub spec fn is_rising(days: [DayNumber]) -> Bool {
+  every later in 0..days.size {
+    every earlier in 0..later { days[earlier] < days[later] }
+  }
 }
 
 // How a calendar with one run is written, up to that run's first day. Its start is always 0.

@@ -3,6 +3,7 @@
 must not panic
 
 import time { DayNumber }
+import ./calendar
 import ./lanes { Lane }
 import ./packed { Days, Shifts }
 import ./schedule { minutes_per_day }
@@ -35,6 +36,12 @@ pub fn first_misplaced(dates: [DayNumber], days: Days, shifts: Shifts) -> (DayNu
   }
 
   none
+}
+
+// Days that are each in order, and keep to their own dates, are in order as a whole.
+pub proof fn follows_from_each_day(dates: [DayNumber], days: Days, shifts: Shifts) {
+  require dates.size == days.size(), calendar.is_rising(dates), days.stay_in_order(shifts)
+  claim is_ordered(dates, days, shifts)
 }
 
 pub spec fn is_ordered(dates: [DayNumber], days: Days, shifts: Shifts) -> Bool {

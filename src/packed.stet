@@ -72,13 +72,41 @@ pub fn Days.published(self, index: Size, lane: Lane) -> Minute? {
 
 // A wide day's word doesn't hold its times, so there's no survey of days that include one.
 pub fn Days.survey(self) -> Survey? {
+  claim @has_survey(result)
+
   if @wide.is_empty() { Survey.of(@words) } else { none }
 }
 
-// Whether a survey of these days shows that, once `shifts` are added, each time is on its own date
-// and later than the one before it.
+pub spec fn Days.has_survey(self, survey: Survey?) -> Bool {
+  if survey is some(summary) {
+    @are_all_packed() and every word in @words { summary.covers(word) }
+  }
+}
+
+pub spec fn Days.is_packed(self, index: Int) -> Bool {
+  0 <= index < @words.size and not is_wide(@words[index])
+}
+
+pub spec fn Days.are_all_packed(self) -> Bool { @wide.size == 0 }
+
+// Whether each time is on its own date and later than the one before it, once `shifts` are added.
+pub spec fn Days.stay_in_order(self, shifts: Shifts) -> Bool {
+  every index in 0..@size() {
+    every later in 0..8 {
+      if @published(index, later) is some(b) {
+        0 <= b + shifts[later] < 1440 and every earlier in 0..later {
+          if @published(index, earlier) is some(a) { a + shifts[earlier] < b + shifts[later] }
+        }
+      }
+    }
+  }
+}
+
+// A false answer only means that the survey can't tell.
 pub fn Days.shows_order(self, survey: Survey, shifts: Shifts) -> Bool {
-  survey.shows_order(lane => @earliest[lane] + i16(shifts[lane]))
+  claim if result and @has_survey(survey) { @stay_in_order(shifts) }
+
+  survey.shows_order(arrays.filled_by(lane => @earliest[lane] + i16(shifts[lane])))
 }
 
 // Returns none if the day is wide.

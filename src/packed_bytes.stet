@@ -18,6 +18,8 @@ pub fn Days.write(self, edit output: List<u8>) {
 
 // Also returns their survey, which is what checks that each word is sound.
 pub inline fn Days.read(edit reader: wire.Reader) -> (Days, Survey?)? {
+  claim if result is some((days, survey)) { days.has_survey(survey) }
+
   var ahead = reader
   if read_without_wide_days(edit ahead) is some((days, survey)) {
     reader = ahead
@@ -29,11 +31,17 @@ pub inline fn Days.read(edit reader: wire.Reader) -> (Days, Survey?)? {
 }
 
 inline fn read_without_wide_days(edit reader: wire.Reader) -> (Days, Survey)? {
+  claim if result is some((days, survey)) { days.has_survey(survey) }
+
   if not reader.skip(without_wide_days) { return none }
   starts = try reader.eight()
-  words = try reader.words()
-  survey = Survey.of(words)
+  check_words(starts, try reader.words())
+}
 
+fn check_words(starts: [i16; lanes.count], take words: List<u64>) -> (Days, Survey)? {
+  claim if result is some((days, survey)) { days.has_survey(survey) }
+
+  survey = Survey.of(words)
   var earliest: Earliest = [0; lanes.count]
   for lane in 0..lanes.count {
     earliest[lane] = try Published.of(starts[lane])
@@ -41,5 +49,6 @@ inline fn read_without_wide_days(edit reader: wire.Reader) -> (Days, Survey)? {
     if highest > max_offset or earliest[lane] + highest >= 2 * minutes_per_day { return none }
   }
 
+  prove every word in words { fits(word, earliest) }
   (Days { earliest, words, wide: [] }, survey)
 }

@@ -25,11 +25,17 @@ pub fn Town.alarms(self, reminders: [Reminder], from: Moment, until: Moment) -> 
 // Returns the first alarm after `now`, and any others at that same moment. The list is only empty
 // if there are no reminders. It fails if a missing date could have an alarm as soon as those.
 pub fn Town.next_alarms(self, reminders: [Reminder], now: Moment) -> List<Alarm> fails Missing {
-  tested claim if succeeds {
+  claim if succeeds {
     every alarm in result { alarm.at > now }
   }
 
-  if @next_alarms_in_stretch(reminders, now) is some(alarms) { return alarms }
+  @next_alarms_in_stretch(reminders, now) else @search_next_alarms(reminders, now)
+}
+
+fn Town.search_next_alarms(self, reminders: [Reminder], now: Moment) -> List<Alarm> fails Missing {
+  claim if succeeds {
+    every alarm in result { alarm.at > now }
+  }
 
   from = now.micros() + 1
   soonest = reminders.map(reminder => @quiet_until(reminder, from)).min() else return []

@@ -13,10 +13,14 @@ const town_bytes = 96
 
 // Returns the towns with their published times and adjustments.
 pub fn Timetable.to_bytes(self) -> List<u8> {
+  var size: Size = town_bytes
+  for _, each in @towns {
+    size = Size.of(size + town_bytes + each.name.size + 8 * each.size())
+      else panic("the towns fit in memory")
+  }
+
   var output = List<u8>(), checksum = Checksum {}
-  output.reserve_exact(
-    @towns.map((_, each) => town_bytes + each.name.size + 8 * each.size()).sum() + town_bytes
-  )
+  output.reserve_exact(size)
   output.extend(saved_heading)
   if @towns.is_empty() {
     wire.put_number(edit output, :list, 0)

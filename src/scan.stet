@@ -124,6 +124,7 @@ data Draft { name: Text, zone: Zone, first: Edition? = none, others: Rows = Rows
 
 // `batch` has the rows that have been read since the town last changed.
 type Drafts { by_key: Map<NameKey, Draft> = Map(), current: Size? = none, batch: Rows = Rows() }
+  where (current else -1) < by_key.size
 
 fn Drafts.new() -> Drafts { Drafts {} }
 

@@ -16,6 +16,8 @@ data Stretch {
 
 // This is for a town whose survey shows its order.
 fn Stretch.of(calendar: Calendar, zone: Zone) -> Stretch {
+  claim result.minutes == 0 or result.minutes == (calendar.size - 1) * minutes_per_day
+
   (first, last) = calendar.only_run() else return Stretch {}
   if not (almanac.first_day <= first <= last < almanac.first_day + almanac.days) {
     return Stretch {}
@@ -37,7 +39,7 @@ inline fn Stretch.minutes_to(self, instant: Instant) -> u32? {
 }
 
 inline fn Town.next_in_stretch(self, now: Moment) -> Event? {
-  tested claim if result is some(event) { event.at > now }
+  claim if result is some(event) { event.at > now }
 
   present = try @stretch.minutes_to(now.micros())
   today = present / minutes_per_day
@@ -67,7 +69,7 @@ inline fn Stretch.instant(self, index: u32, minute: Int) -> Int {
 
 // Returns what `next_alarms` does.
 inline fn Town.next_alarms_in_stretch(self, reminders: [Reminder], now: Moment) -> List<Alarm>? {
-  tested claim if result is some(alarms) {
+  claim if result is some(alarms) {
     every alarm in alarms { alarm.at > now }
   }
 

@@ -30,7 +30,7 @@ test "times that drift together are shown to be in order, even if their ranges o
 
   (subuh, expected) = each((263, true), (254, true), (253, false))
   origins: [i16; 8] = [283, i16(subuh), 342, 0, 723, 929, 1097, 1171]
-  expect Survey.of(words).shows_order(lane => origins[lane]) == expected
+  expect Survey.of(words).shows_order(origins) == expected
 }
 
 test "a survey never shows an order that isn't there" (seed: u32) {
@@ -52,7 +52,7 @@ test "a survey never shows an order that isn't there" (seed: u32) {
       i16(origin)
     })
 
-    if not Survey.of(words).shows_order(lane => origins[lane]) { continue }
+    if not Survey.of(words).shows_order(arrays.filled_by(lane => origins[lane])) { continue }
     for word in words {
       var latest = -1
       for lane in 0..8 {

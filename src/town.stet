@@ -41,6 +41,9 @@ pub type Town {
   stretch: Stretch,
 }
   claim @calendar.size == @times.days.size()
+  claim if @stretch.minutes > 0 {
+    @times.days.are_all_packed() and @stretch.minutes == (@calendar.size - 1) * minutes_per_day
+  }
 
 // The minutes around a date's midnight in which that date matters. That's the date itself, and more
 // if any of the town's times cross midnight. It says when a missing date has to be reported.
@@ -77,8 +80,10 @@ fn assemble(
   shifts: Shifts,
 ) -> Town {
   require calendar.size == days.size()
+  proved require days.has_survey(survey)
 
   if survey is some(summary) and days.shows_order(summary, shifts) {
+    proof order.follows_from_each_day(calendar.days(), days, shifts)
     stretch = Stretch.of(calendar, zone)
     return Town { name, zone, calendar, reach: Reach {}, stretch, times: Adjusted(days, shifts) }
   }
@@ -106,7 +111,7 @@ fn reach_of(times: Adjusted) -> Reach {
 // Replaces the town's adjustments, which always count from the published times. They're refused if
 // they would put the times out of order on any stored date.
 pub fn Town.adjust(edit self, adjustments: Adjustments) fails Refused {
-  tested claim succeeds
+  claim succeeds
     == order.is_ordered((old @calendar).days(), old @times.days, to_shifts(adjustments))
   claim if succeeds { @adjustments() == adjustments } else { identical(self, old self) }
   claim @calendar == old @calendar and @times.days == old @times.days

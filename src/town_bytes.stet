@@ -42,6 +42,8 @@ internal fn Town.from_saved(take saved: SavedTown) -> Town? {
 }
 
 inline fn check_saved(take saved: SavedTown, survey: Survey?) -> Town? {
+  proved require saved.days.has_survey(survey)
+
   SavedTown { name, zone, calendar, days, shifts } = take saved
   if calendar.size != days.size() { return none }
 

@@ -10,7 +10,7 @@ pub data Countdown { event: Event, remaining: Duration }
 // Returns the first time that's after `now`. It fails if the town's present date is missing, or
 // another date that could hold that time. It never skips a gap.
 pub inline fn Town.next(self, now: Moment) -> Event fails Missing {
-  tested claim if succeeds { result.at > now }
+  claim if succeeds { result.at > now }
 
   if @next_in_stretch(now) is some(event) { return event }
 
