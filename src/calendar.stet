@@ -100,7 +100,6 @@ pub fn Calendar.days(self) -> List<DayNumber> {
   var days = List<DayNumber>()
   for i, run in @runs {
     invariant days.size == if i == 0 { 0 } else { @runs[i - 1].end() }
-    invariant is_rising(days) and every day in days { i > 0 and day <= @runs[i - 1].last }
 
     for day in run.first..run.last + 1 {
       invariant is_rising(days) and every earlier in days { earlier < day }

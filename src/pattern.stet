@@ -15,7 +15,7 @@ const margin = longest + 16
 
 type Pattern {
   // With the line's ending.
-  size: Size where it <= longest,
+  size: Int where 1 <= it <= longest,
   // Each byte may be up to its `range` above its `lowest`.
   lowest: [u8; longest] = [0; longest],
   range: [u8; longest] = [u8.max_value(); longest],
@@ -29,7 +29,7 @@ type Pattern {
 // `line` includes its ending, and `row` is what was read from its cells. Returns none if the line
 // is too long, or has a time on the next day.
 fn Pattern.of(line: [u8], cells: [Cell], columns: Columns, row: packed.Row) -> Pattern? {
-  if line.size > longest or row.any(minute => minute >= minutes_per_day) { return none }
+  if not (1 <= line.size <= longest) or row.any(minute => minute >= minutes_per_day) { return none }
 
   var pattern = Pattern { size: line.size, date_at: try u8.of((try cells.get(columns.date)).start) }
   pattern.lowest[..line.size].copy_from(line)

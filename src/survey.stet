@@ -193,8 +193,6 @@ pub fn Survey.shows_order(self, origins: [i16; lanes.count]) -> Bool {
           and lanes.is_used(word, lane) {
         lanes.value(word, lane - 1) - lanes.value(word, lane) <= @fall[lane - 1] - 128
       }
-    } by {
-      cases lane
     }
 
     skipping = if @always_has(lane) { -1 } else { max(previous, skipping) }

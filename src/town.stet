@@ -83,6 +83,7 @@ fn assemble(
   proved require days.has_survey(survey)
 
   if survey is some(summary) and days.shows_order(summary, shifts) {
+    // No time leaves its date, so the days can't overlap and the reach is just the date.
     proof order.follows_from_each_day(calendar.days(), days, shifts)
     stretch = Stretch.of(calendar, zone)
     return Town { name, zone, calendar, reach: Reach {}, stretch, times: Adjusted(days, shifts) }
