@@ -26,7 +26,7 @@ pub fn Town.alarms(self, reminders: [Reminder], from: Moment, until: Moment) -> 
 // if there are no reminders. It fails if a missing date could have an alarm as soon as those.
 pub fn Town.next_alarms(self, reminders: [Reminder], now: Moment) -> List<Alarm> fails Missing {
   claim if succeeds {
-    every alarm in result { alarm.at > now }
+    every alarm in result { alarm.is_due(now.micros() + 1, Int.max_value()) }
   }
 
   @next_alarms_in_stretch(reminders, now) else @search_next_alarms(reminders, now)
@@ -34,7 +34,7 @@ pub fn Town.next_alarms(self, reminders: [Reminder], now: Moment) -> List<Alarm>
 
 fn Town.search_next_alarms(self, reminders: [Reminder], now: Moment) -> List<Alarm> fails Missing {
   claim if succeeds {
-    every alarm in result { alarm.at > now }
+    every alarm in result { alarm.is_due(now.micros() + 1, Int.max_value()) }
   }
 
   from = now.micros() + 1

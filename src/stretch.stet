@@ -70,7 +70,7 @@ inline fn Stretch.instant(self, index: u32, minute: Int) -> Int {
 // Returns what `next_alarms` does.
 inline fn Town.next_alarms_in_stretch(self, reminders: [Reminder], now: Moment) -> List<Alarm>? {
   claim if result is some(alarms) {
-    every alarm in alarms { alarm.at > now }
+    every alarm in alarms { alarm.is_due(now.micros() + 1, Int.max_value()) }
   }
 
   // Those that are due soonest are all among `reminders[first..end]`, which is usually just one.
