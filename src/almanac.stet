@@ -3,8 +3,6 @@
 
 must not panic
 
-import arrays
-import hint
 import time { Date, DayNumber }
 import ./problems { Missing }
 
@@ -26,7 +24,13 @@ fn last_day(year: Int, month: Int) -> Int {
   }
 }
 
-const entries: [Entry; days] = arrays.filled_by(offset => entry_for(first_day + offset))
+const entries = all_entries()
+
+fn all_entries() -> [Entry; days] {
+  var all = [entry_for(first_day); days]
+  for offset in 0..days { all[offset] = entry_for(first_day + offset) }
+  all
+}
 
 fn entry_for(day: DayNumber) -> Entry {
   date = Date.from_day_number(day)
@@ -46,7 +50,6 @@ pub inline fn date_after(offset: Size) -> Date {
 }
 
 fn work_out(day: Int) -> Date fails Missing {
-  hint.no_inline()
   Date.from_day_number(DayNumber.of(day) else fail :outside_calendar)
 }
 

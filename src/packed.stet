@@ -10,7 +10,6 @@ must not panic
 
 part adjusted, packed_bytes, packed_rows
 
-import arrays
 import bytes { Bytes }
 import ./lanes { Lane }
 import ./schedule { Adjustment, Minute, minutes_per_day }
@@ -106,7 +105,9 @@ pub spec fn Days.stay_in_order(self, shifts: Shifts) -> Bool {
 pub fn Days.shows_order(self, survey: Survey, shifts: Shifts) -> Bool {
   claim if result and @has_survey(survey) { @stay_in_order(shifts) }
 
-  survey.shows_order(arrays.filled_by(lane => @earliest[lane] + i16(shifts[lane])))
+  var origins = [i16(0); lanes.count]
+  for lane in 0..lanes.count { origins[lane] = @earliest[lane] + i16(shifts[lane]) }
+  survey.shows_order(origins)
 }
 
 // Returns none if the day is wide.

@@ -97,7 +97,7 @@ test "rows pack as their days do, and unpack again" (seed: u32) {
     row
   })
 
-  days = rows.map(row => arrays.map(row, cell => Published.of(cell)))
+  days = rows.map(row => to_day(row))
   expect Days.pack_rows(rows) == Days.pack(days)
   expect Days.pack(days).rows() == rows
 }

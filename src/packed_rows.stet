@@ -11,8 +11,23 @@ pub type Row = [i16; lanes.count]
 pub fn Days.pack_rows(rows: [Row]) -> Days {
   claim result.size() == rows.size and result.holds_rows(rows)
 
-  pack_if_none_is_wide(rows)
-    else Days.pack(rows.map(row => arrays.map(row, cell => Published.of(cell))))
+  pack_if_none_is_wide(rows) else Days.pack(rows.map(row => to_day(row)))
+}
+
+fn to_day(row: Row) -> Day {
+  claim every lane in 0..8 { result[lane] == Published.of(row[lane]) }
+
+  var day: Day = [none; lanes.count]
+  for lane in 0..lanes.count { day[lane] = Published.of(row[lane]) }
+  day
+}
+
+fn to_row(day: Day) -> Row {
+  claim every lane in 0..8 { result[lane] == (day[lane] else unpublished) }
+
+  var row: Row = [0; lanes.count]
+  for lane in 0..lanes.count { row[lane] = day[lane] else unpublished }
+  row
 }
 
 pub spec fn Days.holds_rows(self, rows: [Row]) -> Bool {
@@ -87,7 +102,7 @@ pub simd fn Days.rows(self) -> List<Row> {
   var rows = List<Row>.filled(@size(), [0; lanes.count])
   for index, word in @words {
     if is_wide(word) {
-      rows[index] = arrays.map(@wide[wide_index(word)], minute => minute else unpublished)
+      rows[index] = to_row(@wide[wide_index(word)])
     } else {
       rows[index] = unpack_row(word, earliest)
     }

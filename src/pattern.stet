@@ -137,7 +137,6 @@ inline fn Month.day_in(edit self, date: [u8]) -> DayNumber? {
 }
 
 fn Month.of(text: [u8]) -> Month? {
-  hint.no_inline()
   date = try Date.parse(text)
   Month {
     text: try text.le64(0),

@@ -3,7 +3,6 @@
 part scan, pattern
 
 import csv
-import hint
 import masks
 import time { Date, DayNumber }
 import unicode

@@ -5,7 +5,6 @@
 
 must not panic
 
-import arrays
 import ./lanes { Lane }
 import ./schedule { minutes_per_day }
 
@@ -73,7 +72,9 @@ inline fn block_at(words: [u64], at: Size) -> [u64; block_words] {
   require at + block_words <= words.size
   claim every slot in 0..8 { result[slot] == words[at + slot] }
 
-  arrays.filled_by(slot => words[at + slot])
+  var block = [u64(0); block_words]
+  for slot in 0..block_words { block[slot] = words[at + slot] }
+  block
 }
 
 // A survey for each place in a block.
@@ -95,8 +96,9 @@ inline fn Tally.add(edit self, block: [u64; block_words]) {
     @used[k] >= (old @used)[k] and @unused[k] >= (old @unused)[k] and @fall[k] >= (old @fall)[k]
   }
 
-  here = bytes_of(block)
-  next = bytes_of(arrays.map(block, word => word >> 8))
+  var shifted = block
+  for slot in 0..block_words { shifted[slot] >>= 8 }
+  (here, next) = (bytes_of(block), bytes_of(shifted))
   for k in 0..block_lanes { @used[k] = max(@used[k], here[k]) }
   for k in 0..block_lanes { @unused[k] = max(@unused[k], i8.wrap(here[k])) }
   for k in 0..block_lanes { @fall[k] = max(@fall[k], fall(here[k], next[k])) }
@@ -128,9 +130,11 @@ inline fn fold<T: Ordered + Plain>(block: [T; block_lanes]) -> [T; lanes.count] 
     every lane in 0..8 { block[8 * slot + lane] <= result[lane] }
   }
 
-  half: [T; 32] = arrays.filled_by(k => max(block[k], block[k + 32]))
-  quarter: [T; 16] = arrays.filled_by(k => max(half[k], half[k + 16]))
-  arrays.filled_by(k => max(quarter[k], quarter[k + 8]))
+  var half = [block[0]; 32], quarter = [block[0]; 16], eighth = [block[0]; lanes.count]
+  for k in 0..32 { half[k] = max(block[k], block[k + 32]) }
+  for k in 0..16 { quarter[k] = max(half[k], half[k + 16]) }
+  for k in 0..8 { eighth[k] = max(quarter[k], quarter[k + 8]) }
+  eighth
 }
 
 // Returns 128 and how much lower the next lane's value is, if both are in use. If either isn't,

@@ -47,12 +47,13 @@ test "a survey never shows an order that isn't there" (seed: u32) {
     })
 
     var origin = [-4, 600, 1415][rng.below(3)]
-    origins = List.filled_by(8, _ => {
+    var origins = [i16(0); 8]
+    for lane in 0..8 {
       origin += rng.below(8) - 1
-      i16(origin)
-    })
+      origins[lane] = i16(origin)
+    }
 
-    if not Survey.of(words).shows_order(arrays.filled_by(lane => origins[lane])) { continue }
+    if not Survey.of(words).shows_order(origins) { continue }
     for word in words {
       var latest = -1
       for lane in 0..8 {

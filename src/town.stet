@@ -2,7 +2,6 @@
 
 part upcoming, reminders, stretch, town_bytes
 
-import hint
 import time { Date, DayNumber }
 import ./almanac { date_of }
 import ./calendar { Calendar }

@@ -12,10 +12,7 @@ pub data Countdown { event: Event, remaining: Duration }
 pub inline fn Town.next(self, now: Moment) -> Event fails Missing {
   claim if succeeds { result.at > now }
 
-  if @next_in_stretch(now) is some(event) { return event }
-
-  hint.cold_path()
-  @search_next(now)
+  @next_in_stretch(now) else @search_next(now)
 }
 
 // Returns what `next` does, and how long there is to wait for it.
@@ -31,7 +28,6 @@ pub inline fn Town.countdown(self, now: Moment) -> Countdown fails Missing {
 fn Town.search_next(self, now: Moment) -> Event fails Missing {
   claim if succeeds { result.at > now }
 
-  hint.no_inline()
   present = @local_minute(now)
   start = present + 1
   var day = min(present.floor_div(minutes_per_day), @first_day_reaching(start))
