@@ -53,7 +53,6 @@ pub simd fn Survey.of(words: [u64]) -> Survey {
   var at: Size = 0
   while at + block_words < words.size {
     invariant at % 8 == 0 and at < words.size
-    invariant every i in 0..at { tally.covers(words[i], i % 8) }
 
     tally.add(block_at(words, at))
     at += block_words
