@@ -54,6 +54,9 @@ pub simd fn Survey.of(words: [u64]) -> Survey {
   while at + block_words < words.size {
     invariant at % 8 == 0 and at < words.size
 
+    // Each word so far is counted at its own place in its block.
+    invariant every i in 0..at { tally.covers(words[i], i % 8) }
+
     tally.add(block_at(words, at))
     at += block_words
   }
