@@ -29,12 +29,7 @@ pub Calendar is Bytes
 
 pub fn Calendar.new(days: [DayNumber]) -> Calendar {
   require every i in 1..days.size { days[i - 1] < days[i] }
-  claim result.size == days.size
-
-  // A day is never found at another day's position, so one that's missing isn't found at all.
-  claim every day: Int {
-    if result.position(day) is some(position) { days[position] == day }
-  }
+  claim result.indexes(days)
 
   var runs = List<Run>()
   for position, day in days {
@@ -50,17 +45,15 @@ pub fn Calendar.new(days: [DayNumber]) -> Calendar {
     }
   }
 
-  Calendar { runs, size: days.size }
+  calendar = Calendar { runs, size: days.size }
+  proof finds_each_day(calendar, days)
+  calendar
 }
 
 // Returns none unless each day is after the one before.
 pub simd fn Calendar.of(days: [DayNumber]) -> Calendar? {
-  claim if result is some(calendar) { calendar.size == days.size }
-  claim if result is some(calendar) {
-    every day: Int {
-      if calendar.position(day) is some(position) { days[position] == day }
-    }
-  }
+  claim (result is not none) == every i in 1..days.size { days[i - 1] < days[i] }
+  claim if result is some(calendar) { calendar.indexes(days) }
 
   first = days.first() else return Calendar {}
   var strays = 0
@@ -88,27 +81,86 @@ pub inline fn Calendar.position(self, day: Int) -> Size? {
 
 // Returns the first day and the last, if there's no gap between them.
 pub inline fn Calendar.only_run(self) -> (DayNumber, DayNumber)? {
-  claim if result is some((first, last)) { last - first + 1 == @size }
+  claim if result is some((first, last)) { last - first + 1 == @size and @runs_from(first) }
 
   if @runs is [run] { (run.first, run.last) } else { none }
 }
 
 // Lists the days in order.
 pub fn Calendar.days(self) -> List<DayNumber> {
-  claim result.size == @size and is_rising(result)
+  claim @indexes(result) and is_rising(result)
 
   var days = List<DayNumber>()
   for i, run in @runs {
     invariant days.size == if i == 0 { 0 } else { @runs[i - 1].end() }
+    invariant every earlier in 0..i { @runs[earlier].is_in(days) }
 
     for day in run.first..run.last + 1 {
       invariant is_rising(days) and every earlier in days { earlier < day }
+      invariant days.size == run.start + day - run.first
+      invariant every earlier in 0..i { @runs[earlier].is_in(days) }
+      invariant every at in run.start..days.size { days[at] == run.first + at - run.start }
 
       days.push(day)
     }
   }
 
+  proof finds_each_day(self, days)
   days
+}
+
+// Whether each of these days is found at its own position, and no other day is found at all.
+pub spec fn Calendar.indexes(self, days: [DayNumber]) -> Bool {
+  @size == days.size
+    and (every position, day in days { @position(day) == position })
+    and every day: Int {
+      if @position(day) is some(position) { days[position] == day }
+    }
+}
+
+// Whether the days are `first` and those that follow it, with no gap.
+pub spec fn Calendar.runs_from(self, first: Int) -> Bool {
+  every day: Int {
+    if first <= day < first + @size {
+      @position(day) is some(position) and position == day - first
+    } else {
+      @position(day) is none
+    }
+  }
+}
+
+spec fn Run.is_in(self, days: [DayNumber]) -> Bool {
+  @end() <= days.size and every at in @start..@end() { days[at] == @first + at - @start }
+}
+
+proof fn finds_each_day(calendar: Calendar, days: [DayNumber]) {
+  require calendar.size == days.size, every run in calendar.runs { run.is_in(days) }
+  claim calendar.indexes(days)
+
+  prove every position, day in days { calendar.position(day) == position } by {
+    finds_day(calendar, days, position, calendar.runs.size - 1)
+  }
+}
+
+// Goes back through the runs to the one that has this position.
+proof fn finds_day(calendar: Calendar, days: [DayNumber], position: Int, i: Int) {
+  require every run in calendar.runs { run.is_in(days) }
+  require 0 <= i < calendar.runs.size, 0 <= position < calendar.runs[i].end()
+  claim calendar.position(days[position]) is some(found) and found == position
+  decreases i
+
+  if position < calendar.runs[i].start {
+    finds_day(calendar, days, position, i - 1)
+  } else {
+    runs_rise(calendar)
+  }
+}
+
+// The type only compares each run with the one before, since its claims are tested on loading.
+proof fn runs_rise(calendar: Calendar) {
+  claim every later in 0..calendar.runs.size {
+    every earlier in 0..later { calendar.runs[earlier].last < calendar.runs[later].first }
+  }
 }
 
 pub spec fn is_rising(days: [DayNumber]) -> Bool {
