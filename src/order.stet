@@ -3,15 +3,35 @@
 must not panic
 
 import time { DayNumber }
-import ./calendar
+import ./calendar { Calendar }
 import ./lanes { Lane }
 import ./packed { Days, Shifts }
-import ./schedule { minutes_per_day }
+import ./schedule { Prayer, minutes_per_day }
+
+// Whether, once `shifts` are added, each time is before those of later prayers and of later dates.
+pub spec fn is_kept(calendar: Calendar, days: Days, shifts: Shifts) -> Bool {
+  every day: Int {
+    every prayer: Prayer {
+      every later_day: Int {
+        every later: Prayer {
+          if (day < later_day or (day == later_day and Int(prayer) < Int(later)))
+              and days.on(calendar, day, prayer) is some(a)
+              and days.on(calendar, later_day, later) is some(b) {
+            1440 * day + a + shifts[Int(prayer)] < 1440 * later_day + b + shifts[Int(later)]
+          }
+        }
+      }
+    }
+  }
+}
 
 // Returns the first time that isn't later than the one before it, once `shifts` are added.
-pub fn first_misplaced(dates: [DayNumber], days: Days, shifts: Shifts) -> (DayNumber, Lane)? {
-  require dates.size == days.size()
-  claim (result is none) == is_ordered(dates, days, shifts)
+pub fn first_misplaced(calendar: Calendar, days: Days, shifts: Shifts) -> (DayNumber, Lane)? {
+  require calendar.size == days.size()
+  claim (result is none) == is_kept(calendar, days, shifts)
+
+  dates = calendar.days()
+  proof is_same_by_position(calendar, dates, days, shifts)
 
   var latest: Int? = none
   spec var latest_at = 0
@@ -39,13 +59,31 @@ pub fn first_misplaced(dates: [DayNumber], days: Days, shifts: Shifts) -> (DayNu
 }
 
 // Days that are each in order, and keep to their own dates, are in order as a whole.
-pub proof fn follows_from_each_day(dates: [DayNumber], days: Days, shifts: Shifts) {
-  require dates.size == days.size(), calendar.is_rising(dates), days.stay_in_order(shifts)
-  claim is_ordered(dates, days, shifts)
+pub proof fn follows_from_each_day(calendar: Calendar, days: Days, shifts: Shifts) {
+  require days.stay_in_order(shifts)
+  claim is_kept(calendar, days, shifts)
 }
 
-pub spec fn is_ordered(dates: [DayNumber], days: Days, shifts: Shifts) -> Bool {
-  is_ordered_before(dates, days, shifts, 8 * dates.size)
+proof fn is_same_by_position(index: Calendar, dates: [DayNumber], days: Days, shifts: Shifts) {
+  require index.indexes(dates), calendar.is_rising(dates), dates.size == days.size()
+  claim is_kept(index, days, shifts) == is_ordered_before(dates, days, shifts, 8 * dates.size)
+
+  prove every day: Int {
+    every prayer: Prayer {
+      if days.on(index, day, prayer) is some(minute) {
+        index.position(day) is some(position)
+          and nth(dates, days, shifts, 8 * position + Int(prayer))
+            == 1440 * day + minute + shifts[Int(prayer)]
+      }
+    }
+  }
+
+  prove every at in 0..8 * dates.size {
+    if nth(dates, days, shifts, at) is some(minute) {
+      days.on(index, dates[at / 8], Prayer.all[at % 8])
+        == minute - 1440 * dates[at / 8] - shifts[at % 8]
+    }
+  }
 }
 
 spec fn is_ordered_before(dates: [DayNumber], days: Days, shifts: Shifts, end: Int) -> Bool {

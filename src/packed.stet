@@ -11,8 +11,9 @@ must not panic
 part adjusted, packed_bytes, packed_rows
 
 import bytes { Bytes }
+import ./calendar { Calendar }
 import ./lanes { Lane }
-import ./schedule { Adjustment, Minute, minutes_per_day }
+import ./schedule { Adjustment, Minute, Prayer, minutes_per_day }
 import ./survey { Survey }
 import ./wire
 
@@ -67,6 +68,12 @@ pub fn Days.published(self, index: Size, lane: Lane) -> Minute? {
   word = @words[index]
   if is_wide(word) { return Int(try @wide[wide_index(word)][lane]) }
   if lanes.is_used(word, lane) { Int(@earliest[lane]) + lanes.value(word, lane) } else { none }
+}
+
+// The published time of a prayer on a date, if `calendar` has these days' dates.
+pub spec fn Days.on(self, calendar: Calendar, day: Int, prayer: Prayer) -> Int? {
+  index = try calendar.position(day)
+  if index < @size() { try @published(index, Int(prayer)) } else { none }
 }
 
 // A wide day's word doesn't hold its times, so there's no survey of days that include one.

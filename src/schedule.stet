@@ -82,6 +82,8 @@ pub fn Schedule.get(self, prayer: Prayer) -> ClockTime? {
   }
 }
 
+pub spec fn Schedule.minute(self, prayer: Prayer) -> Int? { (try @get(prayer)).since_midnight }
+
 // Minutes to add to a time, which is less than a day either way.
 pub type Adjustment = Int where -minutes_per_day < it < minutes_per_day
 

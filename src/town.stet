@@ -1,6 +1,6 @@
 // One town's timetable, by date.
 
-part upcoming, reminders, stretch, town_bytes
+part terms, upcoming, reminders, stretch, town_bytes
 
 import time { Date, DayNumber }
 import ./almanac { date_of }
@@ -40,6 +40,8 @@ pub type Town {
   stretch: Stretch,
 }
   claim @calendar.size == @times.days.size()
+  // Its times are in order, however it was made or changed.
+  claim order.is_kept(@calendar, @times.days, @times.shifts)
   claim if @stretch.minutes > 0 {
     @times.days.are_all_packed() and @stretch.minutes == (@calendar.size - 1) * minutes_per_day
   }
@@ -69,7 +71,6 @@ internal fn Town.updated(self, edition: Edition) -> Town {
   town
 }
 
-// Every Town is made here, so that none can have its times out of order.
 fn assemble(
   take name: Text,
   zone: Zone,
@@ -80,15 +81,23 @@ fn assemble(
 ) -> Town {
   require calendar.size == days.size()
   proved require days.has_survey(survey)
+  claim succeeds == order.is_kept(old calendar, old days, shifts)
+  claim if succeeds {
+    result.name == old name
+      and result.zone == zone
+      and result.times.shifts == shifts
+      and result.calendar == old calendar
+      and result.times.days == old days
+  }
 
   if survey is some(summary) and days.shows_order(summary, shifts) {
     // No time leaves its date, so the days can't overlap and the reach is just the date.
-    proof order.follows_from_each_day(calendar.days(), days, shifts)
+    proof order.follows_from_each_day(calendar, days, shifts)
     stretch = Stretch.of(calendar, zone)
     return Town { name, zone, calendar, reach: Reach {}, stretch, times: Adjusted(days, shifts) }
   }
 
-  if order.first_misplaced(calendar.days(), days, shifts) is some((day, lane)) {
+  if order.first_misplaced(calendar, days, shifts) is some((day, lane)) {
     fail Refused { town: name, reason: :out_of_order(Date.from_day_number(day), Prayer.all[lane]) }
   }
 
@@ -111,10 +120,9 @@ fn reach_of(times: Adjusted) -> Reach {
 // Replaces the town's adjustments, which always count from the published times. They're refused if
 // they would put the times out of order on any stored date.
 pub fn Town.adjust(edit self, adjustments: Adjustments) fails Refused {
-  claim succeeds
-    == order.is_ordered((old @calendar).days(), old @times.days, to_shifts(adjustments))
+  claim succeeds == (old self).stays_in_order_with(adjustments)
   claim if succeeds { @adjustments() == adjustments } else { identical(self, old self) }
-  claim @calendar == old @calendar and @times.days == old @times.days
+  claim @differs_only_in_adjustments(old self)
 
   survey = @times.days.survey()
   self = assemble(@name, @zone, copy @calendar, copy @times.days, survey, to_shifts(adjustments))
@@ -127,7 +135,12 @@ pub fn Town.adjustments(self) -> Adjustments {
 
 // Returns a date's times with the town's adjustments.
 pub inline fn Town.schedule(self, date: Date) -> Schedule fails Missing {
-  claim fails == (@calendar.position(date.day_number()) is none)
+  claim succeeds == @has(date.day_number())
+  claim if fails missing { missing == :date(date) }
+  claim if succeeds {
+    result.date == date
+      and every prayer: Prayer { result.minute(prayer) == @minute(date.day_number(), prayer) }
+  }
 
   index = @calendar.position(date.day_number()) else fail :date(date)
   minutes = @times.minutes(index)
@@ -136,7 +149,9 @@ pub inline fn Town.schedule(self, date: Date) -> Schedule fails Missing {
 
 // Returns a date's times as the authority published them.
 pub fn Town.published(self, date: Date) -> Schedule fails Missing {
-  claim fails == (@calendar.position(date.day_number()) is none)
+  claim succeeds == @has(date.day_number())
+  claim if fails missing { missing == :date(date) }
+  claim if succeeds { result.date == date and @publishes(result) }
 
   index = @calendar.position(date.day_number()) else fail :date(date)
   to_schedule(date, lane => @times.days.published(index, lane))

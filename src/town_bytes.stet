@@ -61,7 +61,7 @@ fn could_be_published(calendar: Calendar, days: Days) -> Bool {
     five_prayers.all(prayer => days.published(index, Int(prayer)) is not none)
   }
 
-  has_five_prayers and order.first_misplaced(calendar.days(), days, unadjusted) is none
+  has_five_prayers and order.first_misplaced(calendar, days, unadjusted) is none
 }
 
 // How many days the town has.
