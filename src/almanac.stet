@@ -37,19 +37,41 @@ fn entry_for(day: DayNumber) -> Entry {
   Entry { year: u16(date.year), month: u8(date.month), day: u8(date.day) }
 }
 
+// The build works this out, since a proof can't go through so long a table.
+const is_right = entries_are_right()
+
+fn entries_are_right() -> Bool {
+  every offset in 0..days {
+    date_in(entries[offset]) == Date.from_day_number(first_day + offset)
+  }
+}
+
+inline fn date_in(entry: Entry) -> Date {
+  Date { year: entry.year, month: entry.month, day: entry.day }
+}
+
 pub inline fn date_of(day: Int) -> Date fails Missing {
+  claim if DayNumber.of(day) is none {
+    fails :outside_calendar
+  } else {
+    succeeds and result.day_number() == day
+  }
+
   if first_day <= day < first_day + days { date_after(day - first_day) } else { work_out(day) }
 }
 
 // Returns the date that's this many days after the table's first.
 pub inline fn date_after(offset: Size) -> Date {
   require offset < days
+  claim result.day_number() == first_day + offset
 
-  entry = entries[offset]
-  Date { year: entry.year, month: entry.month, day: entry.day }
+  prove is_right
+  proof time.date_round_trip_from_day(first_day + offset)
+  date_in(entries[offset])
 }
 
 fn work_out(day: Int) -> Date fails Missing {
+  proof time.date_round_trip_from_day(day)
   Date.from_day_number(DayNumber.of(day) else fail :outside_calendar)
 }
 

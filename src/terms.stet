@@ -30,3 +30,10 @@ pub spec fn Town.differs_only_in_adjustments(self, other: Town) -> Bool {
     and @calendar == other.calendar
     and @times.days == other.times.days
 }
+
+// When a day starts on the town's clock, in microseconds since 1970 in UTC.
+spec fn Town.midnight(self, day: Int) -> Int { (24 * day - @zone.hours_from_utc) * 3_600_000_000 }
+
+spec fn Town.day_at(self, instant: Int) -> Int {
+  (instant - @midnight(0)).floor_div(24 * 3_600_000_000)
+}

@@ -158,7 +158,12 @@ pub fn Town.published(self, date: Date) -> Schedule fails Missing {
 }
 
 // Lists the dates that the town has, in order.
-pub fn Town.dates(self) -> List<Date> { @calendar.days().map(day => Date.from_day_number(day)) }
+pub fn Town.dates(self) -> List<Date> {
+  claim every date: Date { result.has(date) == @has(date.day_number()) }
+  claim every i in 1..result.size { result[i - 1].day_number() < result[i].day_number() }
+
+  @calendar.days().map(day => Date.from_day_number(day))
+}
 
 fn to_shifts(adjustments: Adjustments) -> Shifts {
   Adjustments { imsak, subuh, terbit, dhuha, dzuhur, ashar, maghrib, isya } = adjustments

@@ -46,6 +46,9 @@ fn Town.search_next(self, now: Moment) -> Event fails Missing {
 
 // Returns the town's own date at a moment, whatever zone the phone is in.
 pub fn Town.date_at(self, moment: Moment) -> Date fails Missing {
+  spec today = @day_at(moment.micros())
+  claim if succeeds { result.day_number() == today } else { DayNumber.of(today) is none }
+
   date_of(@local_minute(moment).floor_div(minutes_per_day))
 }
 
