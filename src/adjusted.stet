@@ -42,6 +42,12 @@ pub spec fn Adjusted.minute(self, index: Size, lane: Lane) -> Int? {
   if @days.published(index, lane) is some(minute) { minute + @shifts[lane] } else { none }
 }
 
+pub spec fn Adjusted.has_minute(self, minute: Int) -> Bool {
+  any index in 0..@days.size() {
+    any lane in 0..8 { @minute(index, lane) == minute }
+  }
+}
+
 // Reads a single time, which is quicker than unpacking its whole day.
 pub inline fn Adjusted.minute_in(self, index: Size, lane: Lane) -> Minute? {
   require index < @days.size()

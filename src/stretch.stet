@@ -14,9 +14,16 @@ data Stretch {
   offset: u16 = 0,
 } where Int(offset) * minutes_per_day + minutes <= (almanac.days - 1) * minutes_per_day
 
+spec fn Stretch.is_of(self, calendar: Calendar, zone: Zone) -> Bool {
+  first = almanac.first_day + @offset
+  calendar.runs_from(first)
+    and @start == 1440 * first - 60 * zone.hours_from_utc
+    and @minutes == 1440 * (calendar.size - 1)
+}
+
 // This is for a town whose survey shows its order.
 fn Stretch.of(calendar: Calendar, zone: Zone) -> Stretch {
-  claim result.minutes == 0 or result.minutes == (calendar.size - 1) * minutes_per_day
+  claim result.minutes == 0 or result.is_of(calendar, zone)
 
   (first, last) = calendar.only_run() else return Stretch {}
   if not (almanac.first_day <= first <= last < almanac.first_day + almanac.days) {
@@ -39,7 +46,7 @@ inline fn Stretch.minutes_to(self, instant: Instant) -> u32? {
 }
 
 inline fn Town.next_in_stretch(self, now: Moment) -> Event? {
-  claim if result is some(event) { event.at > now }
+  claim if result is some(event) { @is_next(event, now.micros()) }
 
   present = try @stretch.minutes_to(now.micros())
   today = present / minutes_per_day

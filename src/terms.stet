@@ -37,3 +37,58 @@ spec fn Town.midnight(self, day: Int) -> Int { (24 * day - @zone.hours_from_utc)
 spec fn Town.day_at(self, instant: Int) -> Int {
   (instant - @midnight(0)).floor_div(24 * 3_600_000_000)
 }
+
+// When one of the town's times comes, in microseconds since 1970 in UTC.
+spec fn Town.instant(self, day: Int, prayer: Prayer) -> Int? {
+  @midnight(day) + 60_000_000 * (try @minute(day, prayer))
+}
+
+// Whether an event has the time that's in its date's schedule, and the moment which that time is.
+spec fn Town.has_event(self, event: Event) -> Bool {
+  day = event.date.day_number()
+  @minute(day, event.prayer) == Int(event.time.since_midnight)
+    and @instant(day, event.prayer) == event.at.micros()
+}
+
+spec fn reports(missing: Missing, day: Int) -> Bool {
+  match missing {
+    :date(date) => date.day_number() == day
+    :outside_calendar => DayNumber.of(day) is none
+    :town(_) => false
+  }
+}
+
+// Whether an event is the town's first after `now`, with no date missing on the way to it.
+spec fn Town.is_next(self, event: Event, now: Int) -> Bool {
+  @has_event(event)
+    and event.at.micros() > now
+    and @is_over_before(event.date.day_number(), now)
+    and every day: Int {
+      every prayer: Prayer {
+        if @instant(day, prayer) is some(at) and at > now { event.at.micros() <= at }
+      }
+    }
+}
+
+// Whether this is the first missing date that's still open, and no time is left before it.
+spec fn Town.lacks_next(self, missing: Missing, now: Int) -> Bool {
+  any day: Int {
+    reports(missing, day) and not @has(day) and @is_open(day, now) and @is_over_before(day, now)
+  }
+}
+
+// Whether a day is today or later, or could have a time that has crossed midnight and is to come.
+spec fn Town.is_open(self, day: Int, now: Int) -> Bool {
+  now < @midnight(day + 1) or now < @midnight(day) + 60_000_000 * @reach.last
+}
+
+// Whether the days before this one are known to have no time after `now`.
+spec fn Town.is_over_before(self, end: Int, now: Int) -> Bool {
+  every day: Int {
+    if day < end {
+      (@has(day) or not @is_open(day, now)) and every prayer: Prayer {
+        if @instant(day, prayer) is some(at) { at <= now }
+      }
+    }
+  }
+}

@@ -42,14 +42,30 @@ pub type Town {
   claim @calendar.size == @times.days.size()
   // Its times are in order, however it was made or changed.
   claim order.is_kept(@calendar, @times.days, @times.shifts)
+  claim @reach.covers(@times) and @reach.is_reached_by(@times)
   claim if @stretch.minutes > 0 {
-    @times.days.are_all_packed() and @stretch.minutes == (@calendar.size - 1) * minutes_per_day
+    @stretch.is_of(@calendar, @zone) and @times.days.are_all_packed() and @reach == Reach {}
   }
 
 // The minutes around a date's midnight in which that date matters. That's the date itself, and more
 // if any of the town's times cross midnight. It says when a missing date has to be reported.
 data Reach { first: Minute = 0, last: Minute = minutes_per_day - 1 }
   where first <= 0 and last >= minutes_per_day - 1
+
+spec fn Reach.covers(self, times: Adjusted) -> Bool {
+  every index in 0..times.days.size() { @covers_day(times, index, 8) }
+}
+
+spec fn Reach.covers_day(self, times: Adjusted, index: Size, end: Int) -> Bool {
+  every lane in 0..8 {
+    if lane < end and times.minute(index, lane) is some(minute) { @first <= minute <= @last }
+  }
+}
+
+// Whether it goes no further past either midnight than one of the times does.
+spec fn Reach.is_reached_by(self, times: Adjusted) -> Bool {
+  (@first == 0 or times.has_minute(@first)) and (@last == 1439 or times.has_minute(@last))
+}
 
 // Packs a town's published schedules, which may come in any order and have gaps.
 pub fn Town.new(name: Str, zone: Zone, schedules: [Schedule]) -> Town fails Refused {
@@ -106,9 +122,18 @@ fn assemble(
 }
 
 fn reach_of(times: Adjusted) -> Reach {
+  claim result.covers(times) and result.is_reached_by(times)
+
   var reach = Reach {}
   for index in 0..times.days.size() {
-    for stored in times.minutes(index) {
+    invariant reach.is_reached_by(times)
+    invariant every earlier in 0..index { reach.covers_day(times, earlier, 8) }
+
+    for lane, stored in times.minutes(index) {
+      invariant reach.is_reached_by(times)
+      invariant every earlier in 0..index { reach.covers_day(times, earlier, 8) }
+      invariant reach.covers_day(times, index, lane)
+
       minute = stored else continue
       reach = Reach { first: min(reach.first, minute), last: max(reach.last, minute) }
     }

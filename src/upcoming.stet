@@ -7,16 +7,19 @@ pub data Event { prayer: Prayer, date: Date, time: ClockTime, at: Moment }
 
 pub data Countdown { event: Event, remaining: Duration }
 
-// Returns the first time that's after `now`. It fails if the town's present date is missing, or
-// another date that could hold that time. It never skips a gap.
+// Returns the first time that's after `now`. It never skips a gap, so it fails if it comes to a
+// missing date before it comes to such a time.
 pub inline fn Town.next(self, now: Moment) -> Event fails Missing {
-  claim if succeeds { result.at > now }
+  claim if succeeds { @is_next(result, now.micros()) }
+  claim if fails missing { @lacks_next(missing, now.micros()) }
 
   @next_in_stretch(now) else @search_next(now)
 }
 
 // Returns what `next` does, and how long there is to wait for it.
 pub inline fn Town.countdown(self, now: Moment) -> Countdown fails Missing {
+  claim if succeeds { @is_next(result.event, now.micros()) }
+  claim if fails missing { @lacks_next(missing, now.micros()) }
   claim if succeeds {
     result.remaining > 0s and now + result.remaining == result.event.at
   }
@@ -26,12 +29,14 @@ pub inline fn Town.countdown(self, now: Moment) -> Countdown fails Missing {
 }
 
 fn Town.search_next(self, now: Moment) -> Event fails Missing {
-  claim if succeeds { result.at > now }
+  claim if succeeds { @is_next(result, now.micros()) }
+  claim if fails missing { @lacks_next(missing, now.micros()) }
 
   present = @local_minute(now)
   start = present + 1
   var day = min(present.floor_div(minutes_per_day), @first_day_reaching(start))
   loop {
+    invariant @is_open(day, now.micros()) and @is_over_before(day, now.micros())
     decreases start + 2 * minutes_per_day - day * minutes_per_day
 
     index = @index_of(day)
@@ -64,6 +69,9 @@ inline fn Town.first_day_reaching(self, minute: Int) -> Int {
 }
 
 inline fn Town.index_of(self, day: Int) -> Size {
+  claim if succeeds { @calendar.position(day) == result }
+  claim if fails missing { not @has(day) and reports(missing, day) }
+
   @calendar.position(day) else fail Missing.date(date_of(day))
 }
 
