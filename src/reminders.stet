@@ -16,7 +16,11 @@ pub data Alarm { at: Moment, reminder: Reminder, event: Event }
 pub fn Town.alarms(self, reminders: [Reminder], from: Moment, until: Moment) -> List<Alarm>
     fails Missing {
   claim if succeeds {
-    every alarm in result { alarm.is_due(from.micros(), until.micros()) }
+    @are_alarms(result, reminders, from.micros(), until.micros())
+  }
+
+  claim if fails missing {
+    @lacks_alarms(missing, reminders, from.micros(), until.micros())
   }
 
   @alarms_between(reminders, from.micros(), until.micros())
@@ -50,14 +54,42 @@ fn Town.alarms_between(self, reminders: [Reminder], from: Instant, until: Instan
     every alarm in result { alarm.is_due(from, until) }
   }
 
+  claim if succeeds { @are_alarms(result, reminders, from, until) }
+  claim if fails missing {
+    @lacks_alarms(missing, reminders, from, until)
+      or (missing == :outside_calendar and not (is_moment(from) and is_moment(until - 1)))
+  }
+
   var alarms = List<Alarm>()
-  for reminder in reminders {
+  for done, reminder in reminders {
+    invariant every earlier in 0..done { @has_dates_for(reminders[earlier], from, until) }
+    invariant every alarm: Alarm {
+      alarms.count_of(alarm) == @times_due(alarm, reminders[..done], from, until)
+    }
+
     start = @first_minute_from(from + reminder.before.micros())
     end = @first_minute_from(until + reminder.before.micros())
     if start >= end { continue }
 
     last_day = (end - 1 - @reach.first).floor_div(minutes_per_day)
     for day in @first_day_reaching(start)..last_day + 1 {
+      invariant every earlier: Int {
+        if earlier < day and @could_ring(earlier, reminder, from, until) { @has(earlier) }
+      }
+
+      invariant every alarm: Alarm {
+        alarms.count_of(alarm)
+          == @times_due(alarm, reminders[..done], from, until)
+            + if @is_due(alarm, from, until)
+                and alarm.reminder == reminder
+                and alarm.event.date.day_number() < day {
+                  1
+                } else {
+                  0
+                }
+      }
+
+      prove @could_ring_at(day, reminder, max(start - 1440 * day, @reach.first), from, until)
       minute = @times.minute_in(@index_of(day), Int(reminder.prayer)) else continue
       if start <= day * minutes_per_day + minute < end {
         event = @event(day, reminder.prayer, minute)

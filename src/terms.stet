@@ -92,3 +92,69 @@ spec fn Town.is_over_before(self, end: Int, now: Int) -> Bool {
     }
   }
 }
+
+// Whether these are all the alarms in a window, earliest first, and no missing date could add one.
+spec fn Town.are_alarms(
+  self,
+  alarms: [Alarm],
+  reminders: [Reminder],
+  from: Int,
+  until: Int,
+) -> Bool {
+  (every alarm: Alarm {
+    alarms.count_of(alarm) == @times_due(alarm, reminders, from, until)
+  })
+    and (every i in 1..alarms.size { alarms[i - 1].at <= alarms[i].at })
+    and every reminder in reminders { @has_dates_for(reminder, from, until) }
+}
+
+// An alarm that's due comes once, unless its reminder was asked for more often, or not at all.
+spec fn Town.times_due(self, alarm: Alarm, reminders: [Reminder], from: Int, until: Int) -> Int {
+  if @is_due(alarm, from, until) { reminders.count_of(alarm.reminder) } else { 0 }
+}
+
+spec fn Town.is_due(self, alarm: Alarm, from: Int, until: Int) -> Bool {
+  @has_event(alarm.event)
+    and alarm.event.prayer == alarm.reminder.prayer
+    and alarm.at.micros() == alarm.event.at.micros() - alarm.reminder.before.micros()
+    and from <= alarm.at.micros() < until
+}
+
+spec fn Town.has_dates_for(self, reminder: Reminder, from: Int, until: Int) -> Bool {
+  every day: Int {
+    if @could_ring(day, reminder, from, until) { @has(day) }
+  }
+}
+
+// Whether this is a missing date that could have an alarm in the window.
+spec fn Town.lacks_alarms(
+  self,
+  missing: Missing,
+  reminders: [Reminder],
+  from: Int,
+  until: Int,
+) -> Bool {
+  any reminder in reminders {
+    any day: Int {
+      reports(missing, day) and not @has(day) and @could_ring(day, reminder, from, until)
+    }
+  }
+}
+
+// Whether a time anywhere in a day's reach would have its alarm in the window.
+spec fn Town.could_ring(self, day: Int, reminder: Reminder, from: Int, until: Int) -> Bool {
+  any minute in @reach.first..@reach.last + 1 { @could_ring_at(day, reminder, minute, from, until) }
+}
+
+spec fn Town.could_ring_at(
+  self,
+  day: Int,
+  reminder: Reminder,
+  minute: Int,
+  from: Int,
+  until: Int,
+) -> Bool {
+  from <= @midnight(day) + 60_000_000 * minute - reminder.before.micros() < until
+}
+
+spec fn is_moment(instant: Int) -> Bool { -(1 << 59) <= instant <= 1 << 59 }
