@@ -29,17 +29,15 @@ pub fn Town.alarms(self, reminders: [Reminder], from: Moment, until: Moment) -> 
 // Returns the first alarm after `now`, and any others at that same moment. The list is only empty
 // if there are no reminders. It fails if a missing date could have an alarm as soon as those.
 pub fn Town.next_alarms(self, reminders: [Reminder], now: Moment) -> List<Alarm> fails Missing {
-  claim if succeeds {
-    every alarm in result { alarm.is_due(now.micros() + 1, Int.max_value()) }
-  }
+  claim if succeeds { @are_next_alarms(result, reminders, now.micros()) }
+  claim if fails missing { @lacks_next_alarms(missing, reminders, now.micros()) }
 
   @next_alarms_in_stretch(reminders, now) else @search_next_alarms(reminders, now)
 }
 
 fn Town.search_next_alarms(self, reminders: [Reminder], now: Moment) -> List<Alarm> fails Missing {
-  claim if succeeds {
-    every alarm in result { alarm.is_due(now.micros() + 1, Int.max_value()) }
-  }
+  claim if succeeds { @are_next_alarms(result, reminders, now.micros()) }
+  claim if fails missing { @lacks_next_alarms(missing, reminders, now.micros()) }
 
   from = now.micros() + 1
   soonest = reminders.map(reminder => @quiet_until(reminder, from)).min() else return []
@@ -50,11 +48,11 @@ fn Town.search_next_alarms(self, reminders: [Reminder], now: Moment) -> List<Ala
 type Instant = Int where -(1 << 61) <= it <= 1 << 61
 
 fn Town.alarms_between(self, reminders: [Reminder], from: Instant, until: Instant) -> List<Alarm> {
-  claim if succeeds {
-    every alarm in result { alarm.is_due(from, until) }
+  claim if succeeds { @are_alarms(result, reminders, from, until) }
+  claim if succeeds and result.is_empty() {
+    every reminder in reminders { @is_quiet(reminder, from, until) }
   }
 
-  claim if succeeds { @are_alarms(result, reminders, from, until) }
   claim if fails missing {
     @lacks_alarms(missing, reminders, from, until)
       or (missing == :outside_calendar and not (is_moment(from) and is_moment(until - 1)))
@@ -62,6 +60,10 @@ fn Town.alarms_between(self, reminders: [Reminder], from: Instant, until: Instan
 
   var alarms = List<Alarm>()
   for done, reminder in reminders {
+    invariant if alarms.is_empty() {
+      every earlier in 0..done { @is_quiet(reminders[earlier], from, until) }
+    }
+
     invariant every earlier in 0..done { @has_dates_for(reminders[earlier], from, until) }
     invariant every alarm: Alarm {
       alarms.count_of(alarm) == @times_due(alarm, reminders[..done], from, until)
@@ -73,6 +75,18 @@ fn Town.alarms_between(self, reminders: [Reminder], from: Instant, until: Instan
 
     last_day = (end - 1 - @reach.first).floor_div(minutes_per_day)
     for day in @first_day_reaching(start)..last_day + 1 {
+      invariant if alarms.is_empty() {
+        every earlier in 0..done { @is_quiet(reminders[earlier], from, until) }
+      }
+
+      invariant every earlier: Int {
+        if alarms.is_empty()
+            and earlier < day
+            and @minute(earlier, reminder.prayer) is some(minute) {
+          not (start <= 1440 * earlier + minute < end)
+        }
+      }
+
       invariant every earlier: Int {
         if earlier < day and @could_ring(earlier, reminder, from, until) { @has(earlier) }
       }
@@ -109,18 +123,47 @@ fn Town.alarms_between(self, reminders: [Reminder], from: Instant, until: Instan
 fn Town.quiet_until(self, reminder: Reminder, from: Instant) -> Int {
   require from.abs() <= (1 << 59) + 1
   claim result.abs() < 1 << 61
+  claim result >= from and @is_quiet(reminder, from, result)
+  claim not (@is_quiet(reminder, from, result + 1) and @has_dates_for(reminder, from, result + 1))
 
   start = @first_minute_from(from + reminder.before.micros())
   found = @first_possible_minute(reminder.prayer, start)
+  spec quiet = @midnight(0) + 60_000_000 * found - reminder.before.micros()
+  prove every day: Int {
+    if @reach.first <= found - 1440 * day <= @reach.last {
+      @could_ring(day, reminder, from, quiet + 1)
+    }
+  } by {
+    prove @could_ring_at(day, reminder, found - 1440 * day, from, quiet + 1)
+  }
+
   (found - @zone.minutes_from_utc()) * micros_per_minute - reminder.before.micros()
 }
 
 fn Town.first_possible_minute(self, prayer: Prayer, start: Int) -> Int {
   require start.abs() < 1 << 40
   claim start <= result <= max(start, 1 << 32)
+  claim every day: Int {
+    if @minute(day, prayer) is some(minute) { not (start <= 1440 * day + minute < result) }
+  }
+
+  claim any day: Int {
+    if @has(day) {
+      @minute(day, prayer) == result - 1440 * day
+    } else {
+      @reach.first <= result - 1440 * day <= @reach.last
+    }
+  }
 
   var day = @first_day_reaching(start)
   while @calendar.position(day) is some(index) {
+    invariant 1440 * day + @reach.last >= start
+    invariant every earlier: Int {
+      if earlier < day and @minute(earlier, prayer) is some(minute) {
+        1440 * earlier + minute < start
+      }
+    }
+
     decreases (1 << 32) - day
 
     if @times.minute_in(index, Int(prayer)) is some(minute)
@@ -137,10 +180,4 @@ fn Town.first_possible_minute(self, prayer: Prayer, start: Int) -> Int {
 // Returns the first local minute that begins at an instant or after it.
 fn Town.first_minute_from(self, micros: Int) -> Int {
   micros.ceil_div(micros_per_minute) + @zone.minutes_from_utc()
-}
-
-spec fn Alarm.is_due(self, from: Int, until: Int) -> Bool {
-  from <= @at.micros() < until
-    and @event.at - @at == @reminder.before
-    and @event.prayer == @reminder.prayer
 }

@@ -76,28 +76,72 @@ inline fn Stretch.instant(self, index: u32, minute: Int) -> Int {
 
 // Returns what `next_alarms` does.
 inline fn Town.next_alarms_in_stretch(self, reminders: [Reminder], now: Moment) -> List<Alarm>? {
-  claim if result is some(alarms) {
-    every alarm in alarms { alarm.is_due(now.micros() + 1, Int.max_value()) }
-  }
+  claim if result is some(alarms) { @are_next_alarms(alarms, reminders, now.micros()) }
 
   // Those that are due soonest are all among `reminders[first..end]`, which is usually just one.
   var soonest = Int.max_value(), first: Size = 0, end: Size = 0
   for position, reminder in reminders {
+    invariant first <= end <= position
+    invariant if position == 0 { soonest == Int.max_value() }
+    invariant every i in 0..position {
+      @next_due(reminders[i], now) is some(due)
+        and if first <= i < end { due.at >= soonest } else { due.at > soonest }
+    }
+
+    invariant if position > 0 {
+      first < end and @next_due(reminders[first], now) is some(due) and due.at == soonest
+    }
+
     at = (try @next_due(reminder, now)).at
     if at < soonest { first = position }
     if at <= soonest { end = position + 1 }
     soonest = min(soonest, at)
   }
 
+  prove every i in 0..reminders.size { @is_quiet(reminders[i], now.micros() + 1, soonest) }
+  prove every i in 0..reminders.size {
+    if not (first <= i < end) { @is_quiet(reminders[i], now.micros() + 1, soonest + 1) }
+  }
+
   if end == first + 1 and reminders.get(first) is some(reminder) {
-    return [try @alarm_in_stretch(reminder, try @next_due(reminder, now))]
+    alarm = try @alarm_in_stretch(reminder, try @next_due(reminder, now))
+    proof comes_once(self, alarm, now.micros() + 1)
+    prove every other: Alarm {
+      if @is_due(other, now.micros() + 1, soonest + 1) {
+        reminders.count_of(other.reminder) == if other == alarm { 1 } else { 0 }
+      }
+    } by {
+      prove not reminders[..first].has(other.reminder) and not reminders[end..].has(other.reminder)
+      prove reminders == reminders[..first] + [reminder] + reminders[end..]
+    }
+
+    return [alarm]
   }
 
   var alarms = List<Alarm>()
   for position in first..end {
+    invariant every alarm in alarms { alarm.at.micros() == soonest }
+    invariant if position > first { alarms.size > 0 }
+    invariant every alarm: Alarm {
+      alarms.count_of(alarm)
+        == @times_due(alarm, reminders[..position], now.micros() + 1, soonest + 1)
+    }
+
     reminder = reminders[position]
     due = try @next_due(reminder, now)
-    if due.at == soonest { alarms.push(try @alarm_in_stretch(reminder, due)) }
+    if due.at == soonest {
+      alarm = try @alarm_in_stretch(reminder, due)
+      proof comes_once(self, alarm, now.micros() + 1)
+      alarms.push(alarm)
+    }
+  }
+
+  prove every alarm: Alarm {
+    if @is_due(alarm, now.micros() + 1, soonest + 1) {
+      reminders.count_of(alarm.reminder) == reminders[..end].count_of(alarm.reminder)
+    }
+  } by {
+    prove not reminders[end..].has(alarm.reminder)
   }
 
   alarms
@@ -107,7 +151,21 @@ inline fn Town.next_alarms_in_stretch(self, reminders: [Reminder], now: Moment) 
 // the earliest that the alarm could be.
 data Due { at: Int, index: u32, minute: Int }
 
+spec fn Town.is_next_due(self, due: Due, reminder: Reminder, now: Int) -> Bool {
+  day = almanac.first_day + @stretch.offset + due.index
+  due.at > now
+    and due.at == @midnight(day) + 60_000_000 * due.minute - reminder.before.micros()
+    and @is_quiet(reminder, now + 1, due.at)
+    and if due.minute == 1440 {
+      @has_dates_for(reminder, now + 1, due.at)
+    } else {
+      @minute(day, reminder.prayer) == due.minute and @has_dates_for(reminder, now + 1, due.at + 1)
+    }
+}
+
 inline fn Town.next_due(self, reminder: Reminder, now: Moment) -> Due? {
+  claim if result is some(due) { @is_next_due(due, reminder, now.micros()) }
+
   (lane, before) = (Int(reminder.prayer), reminder.before.micros())
   present = try @stretch.minutes_to(now.micros() + before)
   var index = present / minutes_per_day
@@ -124,4 +182,15 @@ inline fn Town.alarm_in_stretch(self, reminder: Reminder, due: Due) -> Alarm? {
   if not (0 <= due.minute < minutes_per_day) { return none }
   event = try @stretch.event(due.index, reminder.prayer, due.minute)
   Alarm { at: try Moment.checked_from_micros(due.at), reminder, event }
+}
+
+// If a reminder has no alarm before this one, this is its only one up to that moment.
+proof fn comes_once(town: Town, alarm: Alarm, from: Int) {
+  require town.is_due(alarm, from, alarm.at.micros() + 1)
+  require town.is_quiet(alarm.reminder, from, alarm.at.micros())
+  claim every other: Alarm {
+    if town.is_due(other, from, alarm.at.micros() + 1) and other.reminder == alarm.reminder {
+      other == alarm
+    }
+  }
 }

@@ -158,3 +158,28 @@ spec fn Town.could_ring_at(
 }
 
 spec fn is_moment(instant: Int) -> Bool { -(1 << 59) <= instant <= 1 << 59 }
+
+// Whether these are all the alarms from just after `now` up to the moment of the first of them.
+spec fn Town.are_next_alarms(self, alarms: [Alarm], reminders: [Reminder], now: Int) -> Bool {
+  first = alarms.first() else return reminders.size == 0
+  @are_alarms(alarms, reminders, now + 1, first.at.micros() + 1)
+}
+
+// Whether a missing date could have an alarm as soon as any that's stored, or the next one is too
+// far off to be a Moment.
+spec fn Town.lacks_next_alarms(self, missing: Missing, reminders: [Reminder], now: Int) -> Bool {
+  any soonest: Int {
+    (every reminder in reminders { @is_quiet(reminder, now + 1, soonest) })
+      and (@lacks_alarms(missing, reminders, now + 1, soonest + 1)
+        or (missing == :outside_calendar and soonest > now and not is_moment(soonest)))
+  }
+}
+
+// Whether no stored time has its alarm in the window.
+spec fn Town.is_quiet(self, reminder: Reminder, from: Int, until: Int) -> Bool {
+  every day: Int {
+    if @instant(day, reminder.prayer) is some(at) {
+      not (from <= at - reminder.before.micros() < until)
+    }
+  }
+}
