@@ -129,6 +129,18 @@ pub spec fn Calendar.runs_from(self, first: Int) -> Bool {
   }
 }
 
+pub proof fn Calendar.has_one_day_at_each_position(self) {
+  claim every a: Int {
+    every b: Int {
+      if @position(a) is some(position) and @position(b) == position { a == b }
+    }
+  }
+
+  prove every later in 0..@runs.size {
+    every earlier in 0..later { @runs[earlier].end() <= @runs[later].start }
+  }
+}
+
 spec fn Run.is_in(self, days: [DayNumber]) -> Bool {
   @end() <= days.size and every at in @start..@end() { days[at] == @first + at - @start }
 }

@@ -9,28 +9,137 @@ import ./schedule { Prayer, Schedule }
 
 pub data Edition { calendar: Calendar, days: Days } where calendar.size == days.size()
 
+pub spec fn Edition.has(self, day: Int) -> Bool { @calendar.position(day) is not none }
+
+pub spec fn Edition.minute(self, day: Int, prayer: Prayer) -> Int? {
+  @days.on(@calendar, day, prayer)
+}
+
+// Whether it has each of these schedules, and no other date.
+pub spec fn Edition.is_of(self, schedules: [Schedule]) -> Bool {
+  (every schedule in schedules { @has_schedule(schedule) })
+    and every day: Int { @has(day) == has_day(schedules, day) }
+}
+
+spec fn Edition.has_schedule(self, schedule: Schedule) -> Bool {
+  every prayer: Prayer {
+    @minute(schedule.date.day_number(), prayer) == schedule.minute(prayer)
+  }
+}
+
+pub spec fn has_day(schedules: [Schedule], day: Int) -> Bool {
+  any schedule in schedules { schedule.date.day_number() == day }
+}
+
+// Whether each time is on its own date or the next, and no date is given two ways.
+pub spec fn could_be_published(schedules: [Schedule]) -> Bool {
+  every a in schedules {
+    is_in_range(a) and every b in schedules {
+      if a.date == b.date {
+        every prayer: Prayer { a.minute(prayer) == b.minute(prayer) }
+      }
+    }
+  }
+}
+
+spec fn is_in_range(schedule: Schedule) -> Bool {
+  every prayer: Prayer {
+    if schedule.minute(prayer) is some(minute) { 0 <= minute < 2 * 1440 }
+  }
+}
+
+spec fn is_row_of(row: Row, schedule: Schedule) -> Bool {
+  is_in_range(schedule)
+    and every prayer: Prayer { row[Int(prayer)] == (schedule.minute(prayer) else -1) }
+}
+
+// Whether it has each of these rows, and no other date.
+spec fn Edition.holds(self, rows: Rows) -> Bool {
+  (every i, date in rows.dates { @has_row(date, rows.rows[i]) }) and every day: DayNumber {
+    if @has(day) { rows.dates.has(day) }
+  }
+}
+
+spec fn Edition.has_row(self, day: Int, row: Row) -> Bool {
+  @has(day) and every prayer: Prayer { @minute(day, prayer) == minute_in(row, prayer) }
+}
+
+spec fn minute_in(row: Row, prayer: Prayer) -> Int? {
+  if 0 <= row[Int(prayer)] < 2 * 1440 { Int(row[Int(prayer)]) } else { none }
+}
+
 // Days and their dates, in any order.
 pub type Rows { dates: List<DayNumber> = [], rows: List<Row> = [] } where dates.size == rows.size
 
 // The schedules may come in any order and have gaps.
 pub fn Edition.new(town: Str, schedules: [Schedule]) -> Edition fails Refused {
+  claim succeeds == could_be_published(schedules)
+  claim if succeeds { result.is_of(schedules) }
+
   var rows = Rows()
-  for schedule in schedules.sorted_by(each => each.date.day_number()) {
+  sorted = schedules.sorted_by(each => each.date.day_number())
+  for done, schedule in sorted {
+    invariant every i in 0..done {
+      any k, date in rows.dates {
+        date == sorted[i].date.day_number() and is_row_of(rows.rows[k], sorted[i])
+      }
+    }
+
+    invariant every k, date in rows.dates {
+      any i in 0..done {
+        date == sorted[i].date.day_number() and is_row_of(rows.rows[k], sorted[i])
+      }
+    }
+
     if not rows.push_later(schedule.date.day_number(), to_row(town, schedule)) {
       fail Refused { town, reason: :conflicting_days(schedule.date) }
     }
   }
 
-  rows.pack_in_order() else panic("these dates were sorted")
+  edition = rows.pack_in_order() else panic("these dates were sorted")
+  prove every schedule in sorted { is_in_range(schedule) and edition.has_schedule(schedule) }
+  prove every schedule in schedules { is_in_range(schedule) and edition.has_schedule(schedule) }
+  edition
 }
 
 // Returns these days, and those of an earlier edition for any other dates.
 pub fn Edition.laid_over(self, calendar: Calendar, days: Days) -> Edition {
   require calendar.size == days.size()
+  claim every day: Int {
+    result.has(day) == (@has(day) or calendar.position(day) is not none)
+  }
+
+  claim every day: Int {
+    every prayer: Prayer {
+      result.minute(day, prayer)
+        == if @has(day) { @minute(day, prayer) } else { days.on(calendar, day, prayer) }
+    }
+  }
 
   var all = Rows(), earlier = days.rows()
   rows = @days.rows()
-  for index, date in @calendar.days() {
+  dates = @calendar.days()
+  spec was = earlier
+  proof calendar.has_one_day_at_each_position()
+  for index, date in dates {
+    invariant earlier.size == was.size
+    invariant every day: Int {
+      if calendar.position(day) is some(position) {
+        earlier[position]
+          == if @calendar.position(day) is some(i) and i < index { rows[i] } else { was[position] }
+      }
+    }
+
+    invariant every k, day in all.dates {
+      calendar.position(day) is none
+        and @calendar.position(day) is some(i)
+        and all.rows[k] == rows[i]
+    }
+
+    invariant every i in 0..index {
+      calendar.position(dates[i]) is not none or all.dates.has(dates[i])
+    }
+
     if calendar.position(date) is some(position) {
       earlier[position] = rows[index]
     } else {
@@ -38,12 +147,43 @@ pub fn Edition.laid_over(self, calendar: Calendar, days: Days) -> Edition {
     }
   }
 
+  prove every day: Int {
+    if calendar.position(day) is some(position) {
+      every prayer: Prayer {
+        minute_in(earlier[position], prayer)
+          == if @has(day) { @minute(day, prayer) } else { days.on(calendar, day, prayer) }
+      }
+    }
+  }
+
   if all.is_empty() { return Edition { calendar, days: Days.pack_rows(earlier) } }
+  spec added = all.dates.size
+  spec corrected = earlier
   all.extend(Rows { dates: calendar.days(), rows: earlier })
+  prove every day: Int {
+    if calendar.position(day) is some(position) {
+      all.dates[added + position] == day and all.rows[added + position] == corrected[position]
+    }
+  }
+
+  prove every day: Int {
+    if calendar.position(day) is some(position) { all.has(day, corrected[position]) }
+  }
+
+  prove every day: Int {
+    if calendar.position(day) is none and @calendar.position(day) is some(i) {
+      all.has(day, rows[i])
+    }
+  }
+
   all.pack() else panic("no date is here twice")
 }
 
 pub fn Edition.rows(self) -> Rows { Rows { dates: @calendar.days(), rows: @days.rows() } }
+
+spec fn Rows.has(self, day: Int, row: Row) -> Bool {
+  any i, date in @dates { date == day and @rows[i] == row }
+}
 
 pub fn Rows.new() -> Rows { Rows {} }
 
@@ -66,12 +206,16 @@ pub fn Rows.clear(edit self) {
 
 // Returns none if a date is here twice, with different times.
 pub fn Rows.pack(self) -> Edition? {
+  claim if result is some(edition) { edition.holds(self) }
+
   if @pack_in_order() is some(edition) { return edition }
 
   var sorted = Rows()
-  for (date, row) in List
-      .filled_by(@dates.size, i => (@dates[i], @rows[i]))
-      .sorted_by(each => each.0) {
+  pairs = List.filled_by(@dates.size, i => (@dates[i], @rows[i])).sorted_by(each => each.0)
+  for done, (date, row) in pairs {
+    invariant every i in 0..done { sorted.has(pairs[i].0, pairs[i].1) }
+    invariant every day in sorted.dates { @dates.has(day) }
+
     if not sorted.push_later(date, row) { return none }
   }
 
@@ -80,6 +224,8 @@ pub fn Rows.pack(self) -> Edition? {
 
 // Returns none unless each date is after the one before.
 fn Rows.pack_in_order(self) -> Edition? {
+  claim if result is some(edition) { edition.holds(self) }
+
   Edition { calendar: try Calendar.of(@dates), days: Days.pack_rows(@rows) }
 }
 
@@ -92,6 +238,8 @@ fn Rows.push_later(edit self, date: DayNumber, row: Row) -> Bool {
 
 // A prayer's lane is its position in Prayer.
 fn to_row(town: Str, schedule: Schedule) -> Row {
+  claim if succeeds { is_row_of(result, schedule) } else { not is_in_range(schedule) }
+
   var row: Row = [packed.unpublished; lanes.count]
   for lane, prayer in Prayer.all {
     clock = schedule.get(prayer) else continue
