@@ -82,7 +82,7 @@ pub fn Schedule.get(self, prayer: Prayer) -> ClockTime? {
   }
 }
 
-pub spec fn Schedule.minute(self, prayer: Prayer) -> Int? { (try @get(prayer)).since_midnight }
+internal spec fn Schedule.minute(self, prayer: Prayer) -> Int? { (try @get(prayer)).since_midnight }
 
 // Minutes to add to a time, which is less than a day either way.
 pub type Adjustment = Int where -minutes_per_day < it < minutes_per_day

@@ -2,33 +2,78 @@
 
 part of town
 
-pub spec fn Town.has(self, day: Int) -> Bool { @calendar.position(day) is not none }
+internal spec fn Town.has(self, day: Int) -> Bool { @calendar.position(day) is not none }
 
 // What `published` gives, in minutes since the day's midnight.
-pub spec fn Town.published_minute(self, day: Int, prayer: Prayer) -> Int? {
+internal spec fn Town.published_minute(self, day: Int, prayer: Prayer) -> Int? {
   @times.days.on(@calendar, day, prayer)
 }
 
 // What `schedule` gives.
-pub spec fn Town.minute(self, day: Int, prayer: Prayer) -> Int? {
+internal spec fn Town.minute(self, day: Int, prayer: Prayer) -> Int? {
   (try @published_minute(day, prayer)) + @adjustments().get(prayer)
 }
 
-pub spec fn Town.publishes(self, schedule: Schedule) -> Bool {
+internal spec fn Town.publishes(self, schedule: Schedule) -> Bool {
   @has(schedule.date.day_number()) and every prayer: Prayer {
     @published_minute(schedule.date.day_number(), prayer) == schedule.minute(prayer)
   }
 }
 
-pub spec fn Town.stays_in_order_with(self, adjustments: Adjustments) -> Bool {
+internal spec fn Town.stays_in_order_with(self, adjustments: Adjustments) -> Bool {
   order.is_kept(@calendar, @times.days, to_shifts(adjustments))
 }
 
-pub spec fn Town.differs_only_in_adjustments(self, other: Town) -> Bool {
+internal spec fn Town.differs_only_in_adjustments(self, other: Town) -> Bool {
   @name == other.name
     and @zone == other.zone
     and @calendar == other.calendar
     and @times.days == other.times.days
+}
+
+// Whether the town has these schedules, no other date and no adjustments.
+internal spec fn Town.is_new(self, name: Str, zone: Zone, schedules: [Schedule]) -> Bool {
+  @is_unadjusted(name, zone)
+    and (every schedule in schedules { @publishes(schedule) })
+    and every day: Int { @has(day) == edition.has_day(schedules, day) }
+}
+
+// Whether the town has these schedules, and is otherwise as it was.
+internal spec fn Town.is_update(self, earlier: Town, schedules: [Schedule]) -> Bool {
+  @has_settings_of(earlier)
+    and (every schedule in schedules { @publishes(schedule) })
+    and every day: Int { edition.has_day(schedules, day) or @has_day_of(earlier, day) }
+}
+
+internal spec fn Town.is_unadjusted(self, name: Str, zone: Zone) -> Bool {
+  @name == name and @zone == zone and @adjustments() == Adjustments {}
+}
+
+internal spec fn Town.has_settings_of(self, other: Town) -> Bool {
+  @name == other.name and @zone == other.zone and @adjustments() == other.adjustments()
+}
+
+// Whether both towns lack this day, or both have the same published times for it.
+internal spec fn Town.has_day_of(self, other: Town, day: Int) -> Bool {
+  @has(day) == other.has(day) and every prayer: Prayer {
+    @published_minute(day, prayer) == other.published_minute(day, prayer)
+  }
+}
+
+internal spec fn Town.holds(self, edition: Edition) -> Bool {
+  every day: Int { @has_day_in(edition, day) }
+}
+
+internal spec fn Town.holds_over(self, edition: Edition, earlier: Town) -> Bool {
+  every day: Int {
+    if edition.has(day) { @has_day_in(edition, day) } else { @has_day_of(earlier, day) }
+  }
+}
+
+spec fn Town.has_day_in(self, edition: Edition, day: Int) -> Bool {
+  @has(day) == edition.has(day) and every prayer: Prayer {
+    @published_minute(day, prayer) == edition.minute(day, prayer)
+  }
 }
 
 // When a day starts on the town's clock, in microseconds since 1970 in UTC.

@@ -40,7 +40,8 @@ pub type Town {
   stretch: Stretch,
 }
   claim @calendar.size == @times.days.size()
-  // Its times are in order, however it was made or changed.
+  // Its times are in order, with and without its adjustments, however it was made or changed.
+  claim order.is_kept(@calendar, @times.days, unadjusted)
   claim order.is_kept(@calendar, @times.days, @times.shifts)
   claim @reach.covers(@times) and @reach.is_reached_by(@times)
   claim if @stretch.minutes > 0 {
@@ -69,10 +70,25 @@ spec fn Reach.is_reached_by(self, times: Adjusted) -> Bool {
 
 // Packs a town's published schedules, which may come in any order and have gaps.
 pub fn Town.new(name: Str, zone: Zone, schedules: [Schedule]) -> Town fails Refused {
+  claim if succeeds { result.is_new(name, zone, schedules) }
+
+  // It's only refused if no town could hold those schedules.
+  claim if fails {
+    every town: Town { not town.is_new(name, zone, schedules) }
+  }
+
   Town.publish(name, zone, Edition(name, schedules))
 }
 
 internal fn Town.publish(name: Str, zone: Zone, take edition: Edition) -> Town fails Refused {
+  claim if succeeds {
+    result.is_unadjusted(name, zone) and result.holds(old edition)
+  }
+
+  claim if fails {
+    every town: Town { not town.holds(old edition) }
+  }
+
   Edition { calendar, days } = take edition
   survey = days.survey()
   assemble(name, zone, calendar, days, survey, unadjusted)
@@ -80,11 +96,33 @@ internal fn Town.publish(name: Str, zone: Zone, take edition: Edition) -> Town f
 
 // Returns this town with a later edition's days, which replace any that it has for the same dates.
 internal fn Town.updated(self, edition: Edition) -> Town {
-  claim if succeeds { result.adjustments() == @adjustments() }
+  claim if succeeds {
+    result.has_settings_of(self) and result.holds_over(edition, self)
+  }
+
+  claim if fails {
+    every town: Town {
+      not (town.has_settings_of(self) and town.holds_over(edition, self))
+    }
+  }
 
   var town = Town.publish(@name, @zone, edition.laid_over(@calendar, @times.days))
+  prove every other: Town {
+    if other.has_settings_of(self) and other.holds_over(edition, self) {
+      town.stays_in_order_with(@adjustments())
+    }
+  } by {
+    prove every day: Int { town.has_day_of(other, day) }
+    keeps_same_order(town, other)
+  }
+
   if @times.shifts != unadjusted { town.adjust(@adjustments()) }
   town
+}
+
+proof fn keeps_same_order(town: Town, other: Town) {
+  require every day: Int { town.has_day_of(other, day) }
+  claim town.stays_in_order_with(other.adjustments())
 }
 
 fn assemble(
@@ -97,6 +135,7 @@ fn assemble(
 ) -> Town {
   require calendar.size == days.size()
   proved require days.has_survey(survey)
+  proved require shifts == unadjusted or order.is_kept(calendar, days, unadjusted)
   claim succeeds == order.is_kept(old calendar, old days, shifts)
   claim if succeeds {
     result.name == old name

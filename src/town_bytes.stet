@@ -50,12 +50,14 @@ inline fn check_saved(take saved: SavedTown, survey: Survey?) -> Town? {
   is_plain = survey is some(summary)
     and five_prayers.all(prayer => summary.always_has(Int(prayer)))
     and days.shows_order(summary, unadjusted)
+  proof if is_plain { order.follows_from_each_day(calendar, days, unadjusted) }
   if not is_plain and not could_be_published(calendar, days) { return none }
   assemble(name, zone, calendar, days, survey, shifts) catch _ { return none }
 }
 
 fn could_be_published(calendar: Calendar, days: Days) -> Bool {
   require calendar.size == days.size()
+  claim if result { order.is_kept(calendar, days, unadjusted) }
 
   has_five_prayers = every index in 0..days.size() {
     five_prayers.all(prayer => days.published(index, Int(prayer)) is not none)
