@@ -45,6 +45,12 @@ internal spec fn Town.is_update(self, earlier: Town, schedules: [Schedule]) -> B
     and every day: Int { edition.has_day(schedules, day) or @has_day_of(earlier, day) }
 }
 
+internal spec fn Town.extends(self, earlier: Town) -> Bool {
+  @has_settings_of(earlier) and every day: Int {
+    if earlier.has(day) { @has(day) }
+  }
+}
+
 internal spec fn Town.is_unadjusted(self, name: Str, zone: Zone) -> Bool {
   @name == name and @zone == zone and @adjustments() == Adjustments {}
 }
