@@ -1,7 +1,32 @@
-// Rules that compare two calls. This file is only here for its proofs.
+// The rules as an app meets them, stated with the package's own calls. They use none of the terms
+// in src/terms.stet, so a slip in one of those would show here. This file is only here for its
+// proofs.
 
 import time { Date }
-import ./jadwal { Prayer, Town }
+import ./jadwal { Alarm, Prayer, Reminder, Schedule, Timetable, Town, Zone }
+
+// A day that was added reads back whole, whether its town is new or is being corrected.
+pub fn added_day_reads_back(
+  take timetable: Timetable,
+  name: Str,
+  zone: Zone,
+  schedules: [Schedule],
+  day: Schedule,
+) -> Bool {
+  require schedules.has(day)
+  claim succeeds and result
+
+  timetable.add(name, zone, schedules) catch _ { return true }
+  timetable.town(name).published(day.date) == day
+}
+
+// A new town has no times for a date that it wasn't given.
+pub fn no_day_is_made_up(name: Str, zone: Zone, schedules: [Schedule], date: Date) -> Bool {
+  claim if succeeds { result }
+
+  _ = Town(name, zone, schedules).published(date)
+  schedules.any(day => day.date == date)
+}
 
 // An adjusted time differs from the published one by exactly that prayer's adjustment.
 pub fn adjustments_are_exact(town: Town, date: Date, prayer: Prayer) -> Bool {
@@ -13,4 +38,83 @@ pub fn adjustments_are_exact(town: Town, date: Date, prayer: Prayer) -> Bool {
     (none, none) => true
     else => false
   }
+}
+
+// No time comes at or after that of a later prayer, or of a later date.
+pub fn times_are_in_order(
+  town: Town,
+  date: Date,
+  prayer: Prayer,
+  other_date: Date,
+  other: Prayer,
+) -> Bool {
+  require date.is_before(other_date) or (date == other_date and Int(prayer) < Int(other))
+  claim if succeeds { result }
+
+  proof time.epoch_day_is_monotonic(date, other_date)
+  earlier = instant_of(town, date, prayer) else return true
+  later = instant_of(town, other_date, other) else return true
+  earlier < later
+}
+
+// A countdown never runs past a time that's in a schedule.
+pub fn countdown_skips_no_time(town: Town, now: Moment, date: Date, prayer: Prayer) -> Bool {
+  claim if succeeds { result }
+
+  at = instant_of(town, date, prayer) else return true
+  not (now.micros() < at < (now + town.countdown(now).remaining).micros())
+}
+
+// A countdown ends at the time that its date's schedule shows.
+pub fn countdown_agrees_with_schedule(town: Town, now: Moment) -> Bool {
+  claim succeeds and result
+
+  event = town.countdown(now).event catch _ { return true }
+  town.schedule(event.date).get(event.prayer) == event.time
+    and instant_of(town, event.date, event.prayer) == event.at.micros()
+}
+
+// An app that sleeps until its next alarm doesn't sleep through a reminder.
+pub fn next_alarms_skip_no_reminder(
+  town: Town,
+  reminders: [Reminder],
+  now: Moment,
+  reminder: Reminder,
+  date: Date,
+) -> Bool {
+  require reminders.has(reminder)
+  claim if succeeds { result }
+
+  first = town.next_alarms(reminders, now).first() else return false
+  at = instant_of(town, date, reminder.prayer) else return true
+  not (now.micros() < at - reminder.before.micros() < first.at.micros())
+}
+
+// An alarm isn't lost or repeated where one window ends and the next starts.
+pub fn windows_add_up(
+  town: Town,
+  reminders: [Reminder],
+  from: Moment,
+  edge: Moment,
+  until: Moment,
+  alarm: Alarm,
+) -> ProofOnly<Bool> {
+  require from <= edge <= until
+  claim if succeeds { result }
+
+  whole = town.alarms(reminders, from, until)
+  (first, second) = (town.alarms(reminders, from, edge), town.alarms(reminders, edge, until))
+  proof_only(first.count_of(alarm) + second.count_of(alarm) == whole.count_of(alarm))
+}
+
+// When a time in a schedule comes, in microseconds since 1970.
+fn instant_of(town: Town, date: Date, prayer: Prayer) -> Int? {
+  offset = match town.zone {
+    :wib => 7h
+    :wita => 8h
+    :wit => 9h
+  }
+
+  clock = try town.schedule(date).get(prayer)
+  date.start_of_day().micros() + 60_000_000 * clock.since_midnight - offset.micros()
 }

@@ -214,6 +214,7 @@ spec fn is_moment(instant: Int) -> Bool { -(1 << 59) <= instant <= 1 << 59 }
 spec fn Town.are_next_alarms(self, alarms: [Alarm], reminders: [Reminder], now: Int) -> Bool {
   first = alarms.first() else return reminders.size == 0
   @are_alarms(alarms, reminders, now + 1, first.at.micros() + 1)
+    and every reminder in reminders { @is_quiet(reminder, now + 1, first.at.micros()) }
 }
 
 // Whether a missing date could have an alarm as soon as any that's stored, or the next one is too
