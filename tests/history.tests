@@ -1,0 +1,149 @@
+// Takes a timetable and a plain model through the same imports, adjustments, removals and restarts,
+// and compares all that they hold after each. The steps from CSV and through saved bytes are the
+// ones that no proof covers.
+
+import jadwal { Adjustments, ClockTime, Missing, Prayer, Refused, Schedule, Timetable, Zone }
+import random
+import ./helpers { ordinary_day }
+import ./plain { PlainTown }
+
+// Each town has two spellings.
+const spellings: List<Text> = ["Kota Bogor", "KOTA BOGOR", "Bogor", "bogor", "Bénoa", "BÉNOA"]
+
+data Listing { spelling: Size, zone: Zone, days: List<Schedule> }
+
+data ModelTown {
+  name: Text,
+  zone: Zone,
+  days: Map<Int, Schedule> = Map(),
+  adjustments: Adjustments = Adjustments {},
+}
+
+// Its keys are the towns' numbers, which are half of their spellings' positions.
+type Model = Map<Int, ModelTown>
+
+fn ModelTown.schedules(self) -> List<Schedule> { @days.values().sorted_by(day => day.date) }
+
+fn ModelTown.is_ordered(self) -> Bool {
+  [Adjustments {}, @adjustments].all(moves => PlainTown(@schedules(), 0s, moves).is_ordered())
+}
+
+// Returns none if the import should be refused.
+fn imported(take model: Model, listings: [Listing]) -> Model? {
+  var given = Map<(Int, Int), Schedule>()
+  for Listing { spelling, zone, days } in listings {
+    edit town = model.get_or_insert(spelling / 2, ModelTown { name: spellings[spelling], zone })
+    if town.zone != zone { return none }
+    for day in days {
+      if given.get_or_insert((spelling / 2, day.date.day_number()), day) != day { return none }
+      town.days[day.date.day_number()] = day
+    }
+  }
+
+  if model.all((_, town) => town.is_ordered()) { model } else { none }
+}
+
+// A late isya makes a wide day, crosses midnight or comes after the next day's first time.
+fn random_listing(edit rng: random.Rng) -> Listing {
+  spelling = rng.below(spellings.size)
+  (first, step, delay) = (rng.below(40), [1, 1, 1, 2, -1][rng.below(5)], rng.below(3))
+  days = List.filled_by(1 + rng.below(12), i => {
+    day = first + step * i
+    late = if rng.below(25) == 0 { [100, 280, 540][rng.below(3)] } else { 0 }
+    Schedule {
+      ..ordinary_day(day),
+      imsak: if day % 17 == 0 { none } else { ordinary_day(day).imsak },
+      isya: ClockTime { since_midnight: 1171 + day + delay + late },
+    }
+  })
+
+  Listing { spelling, zone: Zone.all[if rng.below(12) == 0 { 0 } else { spelling / 2 }], days }
+}
+
+// A comma in a quoted cell keeps the quick reader from reading the sheet.
+fn sheet_of(listings: [Listing], is_slow: Bool) -> Text {
+  var text = "note,town,zone,date,imsak,subuh,terbit,dhuha,dzuhur,ashar,maghrib,isya\n"
+  for Listing { spelling, zone, days } in listings {
+    for day in days {
+      times = Prayer.all.map(prayer => day.get(prayer)?.text() else "").join(",")
+      note = if is_slow { "\"a, b\"" } else { "" }
+      text.add("{note},{spellings[spelling]},{zone},{day.date},{times}\n")
+    }
+  }
+
+  text
+}
+
+fn take_step(edit rng: random.Rng, edit timetable: Timetable, edit model: Model) {
+  spelling = rng.below(spellings.size)
+  name = spellings[spelling]
+  match rng.below(10) {
+    0 | 1 => {
+      listing = random_listing(edit rng)
+      if imported(model, [listing]) is some(after) {
+        timetable.add(spellings[listing.spelling], listing.zone, listing.days)
+        model = after
+      } else {
+        expect timetable.add(spellings[listing.spelling], listing.zone, listing.days) fails _
+      }
+    }
+    2..=5 => {
+      listings = List.filled_by(1 + rng.below(3), _ => random_listing(edit rng))
+      text = sheet_of(listings, rng.below(4) == 0)
+      if imported(model, listings) is some(after) {
+        timetable.add_csv(text)
+        model = after
+      } else {
+        expect timetable.add_csv(text) fails Refused { .. }
+      }
+    }
+    6 | 7 => {
+      adjustments = Adjustments {
+        terbit: rng.below(5) - 2,
+        maghrib: [2, 80, 95][rng.below(3)],
+        isya: [0, 0, 270][rng.below(3)],
+      }
+
+      if model.get(spelling / 2) is some(town) {
+        after = ModelTown { ..town, adjustments }
+        if after.is_ordered() {
+          timetable.adjust(name, adjustments)
+          model[spelling / 2] = after
+        } else {
+          expect timetable.adjust(name, adjustments) fails Refused { .. }
+        }
+      } else {
+        expect timetable.adjust(name, adjustments) fails Missing.town(_)
+      }
+    }
+    8 => timetable = Timetable.from_bytes(timetable.to_bytes())
+    else => if model.has(spelling / 2) {
+      timetable.remove(name)
+      model.retain((number, _) => number != spelling / 2)
+    } else {
+      expect timetable.remove(name) fails :town(_)
+    }
+  }
+}
+
+fn expect_same(timetable: Timetable, model: Model) {
+  expect timetable.town_names() == model.map((_, town) => town.name)
+  for spelling, name in spellings {
+    if model.get(spelling / 2) is some(expected) {
+      town = timetable.town(name)
+      expect town.zone == expected.zone and town.adjustments() == expected.adjustments
+      expect town.dates().map(date => town.published(date)) == expected.schedules()
+    } else {
+      expect timetable.town(name) fails :town(missing) and missing == name
+    }
+  }
+}
+
+test "any history of changes and restarts agrees with a plain model" (seed: u32) {
+  var rng = random.new(seed)
+  var timetable = Timetable(), model = Model()
+  for _ in 0..20 {
+    take_step(edit rng, edit timetable, edit model)
+    expect_same(timetable, model)
+  }
+}
