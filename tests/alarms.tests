@@ -70,3 +70,10 @@ test "an alarm that would be after the last Moment is reported, and not moved" {
   reminders = [Reminder { prayer: :isya, before: wib(1, "12:00:00") - now }]
   expect jakarta().next_alarms(reminders, now) fails :outside_calendar
 }
+
+test "a reminder that's listed twice gets an alarm for each, with or without a gap" {
+  town = Town("Jakarta", :wib, [ordinary_day(1), ordinary_day(2), ordinary_day(each(3, 9))])
+  (isya, subuh) = (Reminder { prayer: :isya }, Reminder { prayer: :subuh })
+  alarms = town.next_alarms([isya, subuh, isya], wib(1, "12:00:00"))
+  expect alarms.map(alarm => (alarm.reminder, alarm.at)) == [(isya, wib(1, "19:31:00")); 2]
+}

@@ -70,3 +70,11 @@ test "a clock that's thousands of years out is reported" {
   expect jakarta().countdown(now) fails :outside_calendar
   expect jakarta().date_at(now) fails :outside_calendar
 }
+
+test "a stored time is next even if a later date, which is missing, could start before it" {
+  late = Schedule { ..ordinary_day(1), isya: clock("23:55") }
+  var town = Town("Jakarta", :wib, [late])
+  town.adjust(Adjustments { imsak: -263 })
+  expect town.schedule(january(1)).imsak == clock("23:50-1")
+  expect town.next(wib(1, "23:00:00")).at == wib(1, "23:55:00")
+}
