@@ -37,3 +37,13 @@ test "names share a key only if Unicode says so" {
     }
   }
 }
+
+test "names that differ in one character have different keys, unless only its case differs" {
+  size = each(1, 8, 9, 24, 25, 31, 32, 33)
+  names = List.filled_by(94, i => "{"q".repeat(size - 1)}{Char(u8('!' + i))}")
+  for a in names {
+    for b in names {
+      expect (NameKey(a) == NameKey(b)) == a.equals_no_case_ascii(b)
+    }
+  }
+}

@@ -101,3 +101,11 @@ test "rows pack as their days do, and unpack again" (seed: u32) {
   expect Days.pack_rows(rows) == Days.pack(days)
   expect Days.pack(days).rows() == rows
 }
+
+test "ordinary days are loaded without std/bytes, even if a lane is full" {
+  days = Days.pack([day_moved_by(0), day_moved_by(96)])
+  var saved = List<u8>()
+  days.write(edit saved)
+  var reader = wire.Reader { rest: saved }
+  expect read_without_wide_days(edit reader) is some((loaded, _)) and loaded == days
+}

@@ -122,3 +122,26 @@ test "no byte of a row that's read by a pattern goes unchecked" {
     }
   }
 }
+
+// A pattern that fitted no row would only make an import slower, which no other test would notice.
+test "a pattern reads all of a town's ordinary rows, from one month into the next" {
+  times = "04:13,04:23,05:42,06:12,12:03,15:29,18:17,19:31"
+  first = "Ambon,WIT,2027-01-30,{times}\n"
+  names: List<Text> = ["town", "zone", "date"] + Prayer.all.map(prayer => "{prayer.name}")
+  columns = try Columns.find(names)
+  var cells = List<Cell>(), batch = Rows()
+  expect split(first.trim_suffix("\n"), ',', edit cells)
+  pattern = try Pattern.of(first, cells, columns, (try columns.read(cells)).row)
+
+  rows = "Ambon,WIT,2027-01-31,{times}\nAmbon,WIT,2027-02-01,{times.replace("19:31", "23:59")}\n"
+  expect pattern.read_rows("{rows}{"\n".repeat(margin)}", edit batch) == rows.size
+}
+
+test "a row that fits a pattern is still refused if its time or date doesn't exist" {
+  (good, bad) = each(("19:31", "24:00"), ("02-02", "02-29"), ("02-02", "02-00"), ("02-02", "13-02"))
+  heading = "town,zone,date,imsak,subuh,terbit,dhuha,dzuhur,ashar,maghrib,isya\n"
+  row = "Ambon,WIT,2027-02-02,04:13,04:23,05:42,06:12,12:03,15:29,18:17,19:31\n"
+  text = "{heading}{row.replace("02-02", "02-01")}{row.replace(good, bad)}{"\n".repeat(margin)}"
+  expect scan_listings(text) is none
+  expect read_listings(text) fails csv.RecordError { line: 3, .. }
+}

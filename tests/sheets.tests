@@ -72,3 +72,18 @@ test "a quoted name may hold the separator" {
   timetable.add_csv("{header}\"Bogor, Kota\",WIB,2027-01-01,{times}")
   expect timetable.town("Bogor, Kota").published(january(1)) == ordinary_day(1)
 }
+
+test "a time that has two columns is refused, and neither is chosen" {
+  var timetable = Timetable()
+  text = "duha,{header}06:20,Jakarta,WIB,2027-01-01,{times}"
+  expect timetable.add_csv(text) fails csv.ParseError { .. }
+}
+
+test "a sheet that's cut off partway through a row adds nothing" {
+  row = "Jakarta,WIB,2027-01-02,{times}"
+  for size in 1..row.size - 1 {
+    var timetable = Timetable()
+    expect timetable.add_csv("{header}Jakarta,WIB,2027-01-01,{times}{row[..size]}") fails _
+    expect timetable.town_names().is_empty()
+  }
+}
