@@ -49,34 +49,36 @@ type Instant = Int where -(1 << 61) <= it <= 1 << 61
 
 fn Town.alarms_between(self, reminders: [Reminder], from: Instant, until: Instant) -> List<Alarm> {
   claim if succeeds { @are_alarms(result, reminders, from, until) }
-  claim if succeeds and result.is_empty() {
-    every reminder in reminders { @is_quiet(reminder, from, until) }
-  }
+  claim if succeeds and result.is_empty() { @are_quiet(reminders, from, until) }
 
   claim if fails missing {
     @lacks_alarms(missing, reminders, from, until)
-      or (missing == :outside_calendar and not (is_moment(from) and is_moment(until - 1)))
+      or (missing == :outside_calendar
+        and not (is_moment(from) and is_moment(until - 1))
+        and not @are_quiet(reminders, from, until))
   }
 
   var alarms = List<Alarm>()
   for done, reminder in reminders {
-    invariant if alarms.is_empty() {
-      every earlier in 0..done { @is_quiet(reminders[earlier], from, until) }
-    }
-
+    invariant if alarms.is_empty() { @are_quiet(reminders[..done], from, until) }
     invariant every earlier in 0..done { @has_dates_for(reminders[earlier], from, until) }
     invariant every alarm: Alarm {
       alarms.count_of(alarm) == @times_due(alarm, reminders[..done], from, until)
     }
 
+    spec found = alarms
     start = @first_minute_from(from + reminder.before.micros())
     end = @first_minute_from(until + reminder.before.micros())
-    if start >= end { continue }
+    if start >= end {
+      prove @is_quiet(reminder, from, until)
+      continue
+    }
 
     last_day = (end - 1 - @reach.first).floor_div(minutes_per_day)
     for day in @first_day_reaching(start)..last_day + 1 {
-      invariant if alarms.is_empty() {
-        every earlier in 0..done { @is_quiet(reminders[earlier], from, until) }
+      invariant if alarms.is_empty() { found.is_empty() }
+      invariant every earlier: Int {
+        if earlier < day and @could_ring(earlier, reminder, from, until) { @has(earlier) }
       }
 
       invariant every earlier: Int {
@@ -87,31 +89,25 @@ fn Town.alarms_between(self, reminders: [Reminder], from: Instant, until: Instan
         }
       }
 
-      invariant every earlier: Int {
-        if earlier < day and @could_ring(earlier, reminder, from, until) { @has(earlier) }
-      }
-
       invariant every alarm: Alarm {
+        is_added = alarm.reminder == reminder and alarm.event.date.day_number() < day
         alarms.count_of(alarm)
-          == @times_due(alarm, reminders[..done], from, until)
-            + if @is_due(alarm, from, until)
-                and alarm.reminder == reminder
-                and alarm.event.date.day_number() < day {
-                  1
-                } else {
-                  0
-                }
+          == found.count_of(alarm) + Int(is_added and @is_due(alarm, from, until))
       }
 
       prove @could_ring_at(day, reminder, max(start - 1440 * day, @reach.first), from, until)
       minute = @times.minute_in(@index_of(day), Int(reminder.prayer)) else continue
       if start <= day * minutes_per_day + minute < end {
+        prove @instant(day, reminder.prayer) is not none and not @is_quiet(reminder, from, until)
         event = @event(day, reminder.prayer, minute)
         at = Moment.checked_from_micros(event.at.micros() - reminder.before.micros())
           else fail Missing.outside_calendar
         alarms.push(Alarm { at, reminder, event })
       }
     }
+
+    // The days on either side of those can't reach the window.
+    prove if alarms.is_empty() { @is_quiet(reminder, from, until) }
   }
 
   alarms.sort_by(alarm => alarm.at)

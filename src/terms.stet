@@ -214,17 +214,23 @@ spec fn is_moment(instant: Int) -> Bool { -(1 << 59) <= instant <= 1 << 59 }
 spec fn Town.are_next_alarms(self, alarms: [Alarm], reminders: [Reminder], now: Int) -> Bool {
   first = alarms.first() else return reminders.size == 0
   @are_alarms(alarms, reminders, now + 1, first.at.micros() + 1)
-    and every reminder in reminders { @is_quiet(reminder, now + 1, first.at.micros()) }
+    and @are_quiet(reminders, now + 1, first.at.micros())
 }
 
 // Whether a missing date could have an alarm as soon as any that's stored, or the next one is too
 // far off to be a Moment.
 spec fn Town.lacks_next_alarms(self, missing: Missing, reminders: [Reminder], now: Int) -> Bool {
   any soonest: Int {
-    (every reminder in reminders { @is_quiet(reminder, now + 1, soonest) })
+    @are_quiet(reminders, now + 1, soonest)
       and (@lacks_alarms(missing, reminders, now + 1, soonest + 1)
-        or (missing == :outside_calendar and soonest > now and not is_moment(soonest)))
+        or (missing == :outside_calendar
+          and not is_moment(soonest)
+          and not @are_quiet(reminders, now + 1, soonest + 1)))
   }
+}
+
+spec fn Town.are_quiet(self, reminders: [Reminder], from: Int, until: Int) -> Bool {
+  every reminder in reminders { @is_quiet(reminder, from, until) }
 }
 
 // Whether no stored time has its alarm in the window.
