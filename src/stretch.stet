@@ -183,14 +183,3 @@ inline fn Town.alarm_in_stretch(self, reminder: Reminder, due: Due) -> Alarm? {
   event = try @stretch.event(due.index, reminder.prayer, due.minute)
   Alarm { at: try Moment.checked_from_micros(due.at), reminder, event }
 }
-
-// If a reminder has no alarm before this one, this is its only one up to that moment.
-proof fn comes_once(town: Town, alarm: Alarm, from: Int) {
-  require town.is_due(alarm, from, alarm.at.micros() + 1)
-  require town.is_quiet(alarm.reminder, from, alarm.at.micros())
-  claim every other: Alarm {
-    if town.is_due(other, from, alarm.at.micros() + 1) and other.reminder == alarm.reminder {
-      other == alarm
-    }
-  }
-}

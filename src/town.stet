@@ -1,6 +1,6 @@
 // One town's timetable, by date.
 
-part terms, upcoming, reminders, stretch, town_bytes
+part terms, town_lemmas, upcoming, reminders, stretch, town_bytes
 
 import time { Date, DayNumber }
 import ./almanac { date_of }
@@ -118,24 +118,6 @@ internal fn Town.updated(self, edition: Edition) -> Town {
 
   if @times.shifts != unadjusted { town.adjust(@adjustments()) }
   town
-}
-
-internal proof fn Town.is_updated_alike_by(self, edition: Edition, schedules: [Schedule]) {
-  require edition.is_of(schedules)
-  claim every town: Town {
-    if town.has_settings_of(self) and town.holds_over(edition, self) {
-      town.is_update(self, schedules)
-    }
-  }
-
-  claim every town: Town {
-    if town.is_update(self, schedules) { town.holds_over(edition, self) }
-  }
-}
-
-proof fn keeps_same_order(town: Town, other: Town) {
-  require every day: Int { town.has_day_of(other, day) }
-  claim town.stays_in_order_with(other.adjustments())
 }
 
 fn assemble(
