@@ -71,7 +71,6 @@ pub inline fn date_after(offset: Size) -> Date {
 }
 
 fn work_out(day: Int) -> Date fails Missing {
-  proof time.date_round_trip_from_day(day)
   Date.from_day_number(DayNumber.of(day) else fail :outside_calendar)
 }
 

@@ -33,10 +33,8 @@ pub fn Calendar.new(days: [DayNumber]) -> Calendar {
 
   var runs = List<Run>()
   for position, day in days {
-    invariant every run in runs {
-      run.end() <= position
-        and every at in run.start..run.end() { days[at] == run.first + at - run.start }
-    }
+    // Each run so far stands for the days at its positions.
+    invariant every run in runs { run.end() <= position and run.is_in(days) }
 
     if edit runs.last() is some(run) and run.last + 1 == day {
       run.last = day
@@ -93,11 +91,9 @@ pub fn Calendar.days(self) -> List<DayNumber> {
   var days = List<DayNumber>()
   for i, run in @runs {
     invariant days.size == if i == 0 { 0 } else { @runs[i - 1].end() }
-    invariant every earlier in 0..i { @runs[earlier].is_in(days) }
 
     for day in run.first..run.last + 1 {
       invariant is_rising(days) and every earlier in days { earlier < day }
-      invariant days.size == run.start + day - run.first
       invariant every earlier in 0..i { @runs[earlier].is_in(days) }
       invariant every at in run.start..days.size { days[at] == run.first + at - run.start }
 

@@ -65,7 +65,6 @@ pub fn Edition.laid_over(self, calendar: Calendar, days: Days) -> Edition {
   spec was = earlier
   proof calendar.has_one_day_at_each_position()
   for index, date in dates {
-    invariant earlier.size == was.size
     invariant every day: Int {
       if calendar.position(day) is some(position) {
         earlier[position]
@@ -90,28 +89,8 @@ pub fn Edition.laid_over(self, calendar: Calendar, days: Days) -> Edition {
     }
   }
 
-  prove every day: Int {
-    if calendar.position(day) is some(position) {
-      every prayer: Prayer {
-        minute_in(earlier[position], prayer)
-          == if @has(day) { @minute(day, prayer) } else { days.on(calendar, day, prayer) }
-      }
-    }
-  }
-
   if all.is_empty() { return Edition { calendar, days: Days.pack_rows(earlier) } }
-  spec added = all.dates.size
-  spec corrected = earlier
   all.extend(Rows { dates: calendar.days(), rows: earlier })
-  prove every day: Int {
-    if calendar.position(day) is some(position) {
-      all.dates[added + position] == day and all.rows[added + position] == corrected[position]
-    }
-  }
-
-  prove every day: Int {
-    if calendar.position(day) is some(position) { all.has(day, corrected[position]) }
-  }
 
   prove every day: Int {
     if calendar.position(day) is none and @calendar.position(day) is some(i) {

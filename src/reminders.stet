@@ -153,7 +153,6 @@ fn Town.first_possible_minute(self, prayer: Prayer, start: Int) -> Int {
 
   var day = @first_day_reaching(start)
   while @calendar.position(day) is some(index) {
-    invariant 1440 * day + @reach.last >= start
     invariant every earlier: Int {
       if earlier < day and @minute(earlier, prayer) is some(minute) {
         1440 * earlier + minute < start

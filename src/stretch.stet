@@ -112,7 +112,6 @@ inline fn Town.next_alarms_in_stretch(self, reminders: [Reminder], now: Moment) 
       }
     } by {
       prove not reminders[..first].has(other.reminder) and not reminders[end..].has(other.reminder)
-      prove reminders == reminders[..first] + [reminder] + reminders[end..]
     }
 
     return [alarm]
@@ -140,8 +139,6 @@ inline fn Town.next_alarms_in_stretch(self, reminders: [Reminder], now: Moment) 
     if @is_due(alarm, now.micros() + 1, soonest + 1) {
       reminders.count_of(alarm.reminder) == reminders[..end].count_of(alarm.reminder)
     }
-  } by {
-    prove not reminders[end..].has(alarm.reminder)
   }
 
   alarms

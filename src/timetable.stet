@@ -68,8 +68,6 @@ pub fn Timetable.add_csv(edit self, text: Str) fails csv.ParseError | csv.Record
   if take sheet.scan_listings(text) is some(listings) {
     towns.reserve_exact(listings.size)
     for each in take listings {
-      invariant every town in towns { @loses_nothing_to(town) }
-
       towns.push(@town_with_edition(each.name, each.zone, take each.edition))
     }
   } else {
@@ -80,13 +78,7 @@ pub fn Timetable.add_csv(edit self, text: Str) fails csv.ParseError | csv.Record
     }
   }
 
-  for town in take towns {
-    invariant every key, earlier in old @towns {
-      @towns.get(key) is some(now) and now.extends(earlier)
-    }
-
-    @put(town)
-  }
+  for town in take towns { @put(town) }
 }
 
 // Replaces a town's adjustments, as Town.adjust does.

@@ -160,11 +160,7 @@ fn reach_of(times: Adjusted) -> Reach {
 
   var reach = Reach {}
   for index in 0..times.days.size() {
-    invariant reach.is_reached_by(times)
-    invariant every earlier in 0..index { reach.covers_day(times, earlier, 8) }
-
     for lane, stored in times.minutes(index) {
-      invariant reach.is_reached_by(times)
       invariant every earlier in 0..index { reach.covers_day(times, earlier, 8) }
       invariant reach.covers_day(times, index, lane)
 

@@ -50,6 +50,8 @@ inline fn check_saved(take saved: SavedTown, survey: Survey?) -> Town? {
   is_plain = survey is some(summary)
     and five_prayers.all(prayer => summary.always_has(Int(prayer)))
     and days.shows_order(summary, unadjusted)
+
+  // This is why plain days needn't have each published time compared.
   proof if is_plain { order.follows_from_each_day(calendar, days, unadjusted) }
   if not is_plain and not could_be_published(calendar, days) { return none }
   assemble(name, zone, calendar, days, survey, shifts) catch _ { return none }
