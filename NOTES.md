@@ -3,6 +3,7 @@
 ## Open questions
 - **Which times make a day?** SPEC.md doesn't list them. We take the eight that Indonesian timetables print: imsak, subuh, terbit, dhuha, dzuhur, ashar, maghrib and isya. The five prayers are required. Imsak, terbit and dhuha may be left out on any day, since not every authority publishes them.
 - **Are two times on the same minute out of order?** We say yes, since a countdown could only show one of them.
+- **Should a reminder that's listed twice ring twice?** We say yes: each entry in the list gets its own alarm.
 - **How does an authority supply its timetable?** We take records, or CSV with the columns that README.md gives. No real authority's file was at hand to try.
 
 ## Rules that must always hold
@@ -17,11 +18,13 @@
 ## Other rules
 - At the very instant of a time, the next time is the one after it. Imsak, terbit and dhuha count as next times where they're published.
 - After the last stored isya, or before a gap, the countdown reports the following date as missing. It doesn't jump to a later one.
-- A missing date is taken to have times anywhere from its midnight to the next, or as far beyond those as any of the town's stored times go. A countdown or a reminder that depends on that span reports the date.
+- A missing date is taken to have times anywhere from its midnight to the next, or as far beyond those as any of the town's stored times go. A reminder that could be due for a time in that span reports the date.
+- The countdown goes through the dates in order, from the first whose span isn't over, and reports one that's missing. It stops at the first stored time that's still to come, since a later date's times would have to follow that one.
 - A time that's adjusted across midnight stays in its own date's schedule. It may not reach the neighboring day's times, if that day is stored.
 - An adjustment is a whole number of minutes, less than a day either way. It counts from the published time, and applies to all of a town's dates.
 - A published time has to be on its own date or the next, and published times that are out of order are refused.
 - Town names match apart from case and spaces at either end, so "Kota Bogor" isn't found as "Bogor". A town keeps the spelling that it was first given.
 - One import may repeat a date only with the same times. A later import replaces that date, and keeps the town's other dates and its adjustments.
 - A later import is refused if the town's adjustments would put it out of order, or if it has another zone. Change the adjustments, or remove the town, first.
+- A sheet with no rows adds nothing, and isn't an error. One with two columns for the same time is refused.
 - A timetable doesn't record its authority. To change authority, start a new timetable, since adding to the old one would mix them.
