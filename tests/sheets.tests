@@ -53,6 +53,12 @@ test "a misspelled heading doesn't lose a time silently" {
   ) fails csv.RecordError { column: "terbit", .. }
 }
 
+test "a lone row or an error page isn't taken for a sheet with no rows" {
+  text = each("Jakarta,WIB,2027-01-01,{times}", "404: Not Found", "")
+  var timetable = Timetable()
+  expect timetable.add_csv(text) fails csv.RecordError { column: "town", line: 1, .. }
+}
+
 test "one refused town keeps the whole file out" {
   row = each(
     "Jakarta,WIT,2027-01-02,{times}",
