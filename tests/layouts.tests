@@ -1,0 +1,90 @@
+// Writes known schedules as sheets, laid out in any way that README.md allows, and checks what an
+// import makes of them. The answers come from those schedules, so this also covers the code that
+// the two readers share.
+
+import csv
+import jadwal { ClockTime, Prayer, Schedule, Timetable }
+import random
+import ./helpers { ordinary_day }
+
+fn pick<T: Copy>(edit rng: random.Rng, choices: [T]) -> T { choices[rng.below(choices.size)] }
+
+data Column { heading: Text, cells: List<Text> }
+
+// One town's days, and the columns that say so.
+data Sheet { town: Text, days: List<Schedule>, columns: List<Column> }
+
+// It has just the eleven columns, in any order.
+fn random_sheet(edit rng: random.Rng) -> Sheet {
+  town = pick(edit rng, ["Jakarta", "Bogor, Kota"])
+  days = List.filled_by(pick(edit rng, [0, 0, 1, 1, 2, 30]), day => Schedule {
+    ..ordinary_day(day),
+    dhuha: if day % 7 == 1 { none } else { ordinary_day(day).dhuha },
+    isya: ClockTime { since_midnight: 1171 + rng.below(60) },
+  })
+
+  var columns: List<Column> = [
+    Column { heading: "Town", cells: days.map(_ => "{town}") },
+    Column { heading: " zone", cells: days.map(_ => "WITA") },
+    Column { heading: "DATE", cells: days.map(day => "{day.date}") },
+  ]
+
+  for prayer in Prayer.all {
+    cells = days.map(day => day.get(prayer)?.text() else "")
+    columns.push(Column { heading: prayer.name, cells })
+  }
+
+  rng.shuffle(edit columns)
+  Sheet { town, days, columns }
+}
+
+// Returns the heading and then each row, with their endings.
+fn Sheet.lines(self, edit rng: random.Rng) -> List<Text> {
+  separator = pick<csv.Separator>(edit rng, [',', ';', '\t'])
+  var writer = csv.Writer.for_programs(separator, pick(edit rng, [csv.LineEnding.lf, :crlf]))
+  List.filled_by(1 + @days.size, line => {
+    writer.write_row(@columns.map(each => if line == 0 {
+      each.heading
+    } else {
+      each.cells[line - 1]
+    }))
+
+    writer.take_text()
+  })
+}
+
+fn expect_is_imported(sheet: Sheet, edit rng: random.Rng) {
+  var timetable = Timetable()
+  timetable.add_csv(pick(edit rng, ["", "\u{feff}", "\n"]) + sheet.lines(edit rng).join(""))
+  expect timetable.town_names() == if sheet.days.is_empty() { [] } else { [sheet.town] }
+  for name in timetable.town_names() {
+    town = timetable.town(name)
+    expect town.zone == :wita and town.dates().map(date => town.published(date)) == sheet.days
+  }
+}
+
+test "a sheet with the eleven columns is imported, however few rows it has" (seed: u32) {
+  var rng = random.new(seed)
+  expect_is_imported(random_sheet(edit rng), edit rng)
+}
+
+test "a sheet that lacks any of them is refused, however few rows it has" (seed: u32) {
+  var rng = random.new(seed)
+  var sheet = random_sheet(edit rng)
+  lines = sheet.lines(edit rng)
+  text = match rng.below(4) {
+    0 => lines[1..].join("")
+    1 => "{lines[0][..rng.below(lines[0].trim_end().size)]}"
+    2 => {
+      _ = sheet.columns.pop()
+      sheet.lines(edit rng).join("")
+    }
+    else => {
+      sheet.columns[rng.below(11)].heading += "2"
+      sheet.lines(edit rng).join("")
+    }
+  }
+
+  var timetable = Timetable()
+  expect timetable.add_csv(text) fails _
+}
