@@ -18,8 +18,6 @@ pub data Listing { name: Text, zone: Zone, schedules: List<Schedule> = [] }
 
 type TownName = Text where not it.is_blank(), "can't be blank"
 
-// Every column has to be there, even if its cells are empty. Otherwise a misspelled heading would
-// silently lose a published time.
 data Row {
   town: TownName,
   zone: Zone,
@@ -65,9 +63,21 @@ pub fn read_listings(text: Str) -> List<Listing> {
   listings
 }
 
+// Every column has to be there, even if its cells are empty or there are no rows. Otherwise a
+// misspelled heading would silently lose a published time, and any one line would pass for a sheet.
 fn open(text: Str, separator: csv.Separator) -> csv.Reader {
   var reader = csv.named_reader(text, separator)
   reader.rename_columns(heading => column_for(heading.trim().lower_ascii()))
+  for column in csv.column_names<Row>() {
+    if not reader.names.has(column) {
+      fail csv.RecordError {
+        column,
+        line: reader.line,
+        message: "there's no column with this name",
+      }
+    }
+  }
+
   reader
 }
 
