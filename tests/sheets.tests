@@ -85,6 +85,13 @@ test "a time that has two columns is refused, and neither is chosen" {
   expect timetable.add_csv(text) fails csv.ParseError { .. }
 }
 
+test "columns that are ignored may share a heading" {
+  others = each("Ket,Ket,", "No,NO,", " , ,")
+  var timetable = Timetable()
+  timetable.add_csv("{others}{header}1,2,Jakarta,WIB,2027-01-01,{times}")
+  expect timetable.town("Jakarta").published(january(1)) == ordinary_day(1)
+}
+
 test "a sheet that's cut off partway through a row adds nothing" {
   row = "Jakarta,WIB,2027-01-02,{times}"
   for size in 1..row.size - 1 {
