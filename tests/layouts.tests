@@ -88,3 +88,35 @@ test "a sheet that lacks any of them is refused, however few rows it has" (seed:
   var timetable = Timetable()
   expect timetable.add_csv(text) fails _
 }
+
+// There are few headings, so that they're often the same.
+fn Sheet.add_others(edit self, edit rng: random.Rng) {
+  for _ in 0..rng.below(5) {
+    heading = pick(edit rng, ["No", "no ", "Ket", "", " ", "Iqamah\nsubuh", "subuh 2"])
+    cells = @days.map(_ => "{rng.below(100)}")
+    @columns.insert(rng.below(@columns.size + 1), Column { heading, cells })
+  }
+}
+
+test "other columns change nothing" (seed: u32) {
+  var rng = random.new(seed)
+  var sheet = random_sheet(edit rng)
+  sheet.add_others(edit rng)
+  expect_is_imported(sheet, edit rng)
+}
+
+test "a sheet with two of any of the eleven is refused" (seed: u32) {
+  var rng = random.new(seed)
+  var sheet = random_sheet(edit rng)
+  first = pick(edit rng, sheet.columns)
+  sheet.columns.push(Column {
+    ..first,
+    heading: pick(edit rng, [first.heading, " {first.heading}"]),
+  })
+
+  sheet.add_others(edit rng)
+
+  var timetable = Timetable()
+  text = sheet.lines(edit rng).join("")
+  expect timetable.add_csv(text) fails csv.ParseError { kind: :duplicate_column, line: 1 }
+}
