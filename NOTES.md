@@ -26,5 +26,5 @@
 - Town names match apart from case and spaces at either end, so "Kota Bogor" isn't found as "Bogor". A town keeps the spelling that it was first given.
 - One import may repeat a date only with the same times. A later import replaces that date, and keeps the town's other dates and its adjustments.
 - A later import is refused if the town's adjustments would put it out of order, or if it has another zone. Change the adjustments, or remove the town, first.
-- A sheet with a heading and no rows adds nothing, and isn't an error. A text without that heading is refused, even if it's empty. So is a sheet with two columns for the same time.
+- A sheet with a heading and no rows adds nothing, and isn't an error. A text without that heading is refused, even if it's empty. So is a sheet with two of any of its eleven columns. Other columns may share a heading.
 - A timetable doesn't record its authority. To change authority, start a new timetable, since adding to the old one would mix them.

@@ -12,22 +12,19 @@ pub data PackedListing { name: Text, zone: Zone, edition: Edition }
 
 // Returns what `read_listings` would, with each town's days packed.
 pub fn scan_listings(text: Str) -> List<PackedListing>? {
-  separator = csv.guess_separator(first_lines(text))
-  names = (open(text, separator) catch _ { return none }).names
-  columns = try Columns.find(names)
+  heading = Heading.read(text, csv.guess_separator(first_lines(text))) catch _ { return none }
+  columns = try Columns.find(heading.names)
 
-  var rest = text.trim_prefix("\u{feff}"), cells = List<Cell>()
-  (header, after_header) = cut_line(rest)
-  if not split(header, separator, edit cells) or cells.size != names.size { return none }
-  rest = after_header
-
-  var drafts = Drafts()
+  var rest = heading.rest, cells = List<Cell>(), drafts = Drafts()
   while not rest.is_empty() {
     (line, after) = cut_line(rest)
     whole_line = rest.bytes.first_items(rest.size - after.size)
     rest = after
     if line.is_empty() { continue }
-    if not split(line, separator, edit cells) or cells.size != names.size { return none }
+    if not split(line, heading.separator, edit cells) or cells.size != heading.names.size {
+      return none
+    }
+
     if cells.all(cell => cell.text.is_blank()) { continue }
 
     record = try columns.read(cells)

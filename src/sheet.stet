@@ -1,6 +1,6 @@
 // Reads an authority's timetable from CSV, with a row for each town and date.
 
-part scan, pattern
+part heading, scan, pattern
 
 import csv
 import masks
@@ -36,7 +36,9 @@ Row is csv.Csv
 
 // Returns one listing for each town, however its rows are spread through the text.
 pub fn read_listings(text: Str) -> List<Listing> {
-  var reader = open(text, csv.guess_separator(text))
+  heading = Heading.read(text, csv.guess_separator(text))
+  plain_text = heading.text() + heading.rest
+  var reader = csv.named_reader(plain_text, heading.separator)
   var listings = List<Listing>(), positions = Map<Text, Size>()
   while reader.next() {
     if reader.row.all(cell => cell.is_blank()) { continue }
@@ -61,31 +63,4 @@ pub fn read_listings(text: Str) -> List<Listing> {
   }
 
   listings
-}
-
-// Every column has to be there, even if its cells are empty or there are no rows. Otherwise a
-// misspelled heading would silently lose a published time, and any one line would pass for a sheet.
-fn open(text: Str, separator: csv.Separator) -> csv.Reader {
-  var reader = csv.named_reader(text, separator)
-  reader.rename_columns(heading => column_for(heading.trim().lower_ascii()))
-  for column in csv.column_names<Row>() {
-    if not reader.names.has(column) {
-      fail csv.RecordError {
-        column,
-        line: reader.line,
-        message: "there's no column with this name",
-      }
-    }
-  }
-
-  reader
-}
-
-// Indonesian timetables use both the traditional spellings and the dictionary's.
-table column_for(heading: Str) -> Text {
-  "duha"   => "dhuha"
-  "zuhur"  => "dzuhur"
-  "asar"   => "ashar"
-  "magrib" => "maghrib"
-  else     => heading
 }

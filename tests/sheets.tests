@@ -46,6 +46,12 @@ test "a bad cell is reported with its line and column" {
   } and reported == column
 }
 
+test "a bad row's line counts the blank lines and line breaks in the heading" {
+  text = "\n\"Iqamah\r\nsubuh\",{header}10,Jakarta,UTC,2027-01-01,{times}"
+  var timetable = Timetable()
+  expect timetable.add_csv(text) fails csv.RecordError { line: 4, column: "zone", .. }
+}
+
 test "a misspelled heading doesn't lose a time silently" {
   var timetable = Timetable()
   expect timetable.add_csv(
