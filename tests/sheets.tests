@@ -85,6 +85,14 @@ test "a quoted name may hold the separator" {
   expect timetable.town("Bogor, Kota").published(january(1)) == ordinary_day(1)
 }
 
+test "the commas in a note don't hide a sheet's semicolons" {
+  note = "\"Tahun Baru\nLibur, kantor tutup\""
+  row = "Jakarta,WIB,2027-01-01,{times}".replace(",", ";")
+  var timetable = Timetable()
+  timetable.add_csv("Hari, Tanggal;Ket;{header.replace(",", ";")}Jumat, 1 Jan;{note};{row}")
+  expect timetable.town("Jakarta").published(january(1)) == ordinary_day(1)
+}
+
 test "a time that has two columns is refused, and neither is chosen" {
   var timetable = Timetable()
   text = "duha,{header}06:20,Jakarta,WIB,2027-01-01,{times}"
