@@ -89,11 +89,27 @@ test "a sheet that lacks any of them is refused, however few rows it has" (seed:
   expect timetable.add_csv(text) fails _
 }
 
+// Any mix of the characters that mean something in CSV.
+fn random_note(edit rng: random.Rng) -> Text {
+  pieces: List<Text> = ["a", "7", " ", ", ", ";", "\t", "|", "\"", "\n", "\r\n"]
+  List.filled_by(pick(edit rng, [0, 2, 40]), _ => pick(edit rng, pieces)).join("")
+}
+
 // There are few headings, so that they're often the same.
 fn Sheet.add_others(edit self, edit rng: random.Rng) {
   for _ in 0..rng.below(5) {
-    heading = pick(edit rng, ["No", "no ", "Ket", "", " ", "Iqamah\nsubuh", "subuh 2"])
-    cells = @days.map(_ => "{rng.below(100)}")
+    heading = pick(edit rng, [
+      "No",
+      "no ",
+      "Ket",
+      "",
+      " ",
+      "Iqamah\nsubuh",
+      "subuh 2",
+      random_note(edit rng),
+    ])
+    has_notes = rng.below(2) == 0
+    cells = @days.map(_ => if has_notes { random_note(edit rng) } else { "{rng.below(100)}" })
     @columns.insert(rng.below(@columns.size + 1), Column { heading, cells })
   }
 }
