@@ -3,19 +3,21 @@
 part of sheet
 
 const column_names = csv.column_names<Row>()
+const separators: List<csv.Separator> = [',', ';', '\t', '|']
 
 data Heading {
   separator: csv.Separator,
   // Each column's name in Row. It's empty for a column that's ignored.
   names: List<Text>,
   // How many lines the heading takes, with any blank ones before it, and the text after those.
-  lines: Size,
+  lines: Int,
   rest: Str,
 }
 
 // Every column has to be there, even if its cells are empty or there are no rows. Otherwise a
 // misspelled heading would silently lose a published time, and any one line would pass for a sheet.
-fn Heading.read(text: Str, separator: csv.Separator) -> Heading {
+fn Heading.read(text: Str) -> Heading {
+  separator = separator_of(text)
   var reader = csv.reader(text, separator)
   _ = reader.next()
   names = reader.row.map(cell => name_of(cell))
@@ -38,6 +40,20 @@ fn Heading.read(text: Str, separator: csv.Separator) -> Heading {
   var rest = text
   for _ in 0..lines { rest = cut_line(rest).1 }
   Heading { separator, names, lines, rest }
+}
+
+// Returns the separator with which the heading has the most of our columns. The rows have no say,
+// since an ignored cell may hold anything.
+fn separator_of(text: Str) -> csv.Separator {
+  var best: csv.Separator = ',', most = 0
+  for separator in separators {
+    var reader = csv.reader(text, separator)
+    _ = reader.next() catch _ { continue }
+    found = column_names.count(column => reader.row.any(cell => name_of(cell) == column))
+    if found > most { (best, most) = (separator, found) }
+  }
+
+  best
 }
 
 // Spells the heading as lib/csv needs it, since that refuses any repeated name but an empty one. It

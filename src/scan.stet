@@ -12,7 +12,7 @@ pub data PackedListing { name: Text, zone: Zone, edition: Edition }
 
 // Returns what `read_listings` would, with each town's days packed.
 pub fn scan_listings(text: Str) -> List<PackedListing>? {
-  heading = Heading.read(text, csv.guess_separator(first_lines(text))) catch _ { return none }
+  heading = Heading.read(text) catch _ { return none }
   columns = try Columns.find(heading.names)
 
   var rest = heading.rest, cells = List<Cell>(), drafts = Drafts()
@@ -40,18 +40,6 @@ pub fn scan_listings(text: Str) -> List<PackedListing>? {
   }
 
   drafts.finish()
-}
-
-// The separator is guessed from 20 rows, but the guess takes most of a millisecond if it's given
-// more.
-fn first_lines(text: Str) -> Str {
-  var rest = text, rows = 0
-  while rows < 24 and not rest.is_empty() {
-    (line, after) = cut_line(rest)
-    (rest, rows) = (after, rows + Int(not line.is_blank()))
-  }
-
-  text.first_bytes(text.size - rest.size)
 }
 
 // Returns the first line without its ending, and what follows that.

@@ -36,7 +36,7 @@ Row is csv.Csv
 
 // Returns one listing for each town, however its rows are spread through the text.
 pub fn read_listings(text: Str) -> List<Listing> {
-  heading = Heading.read(text, csv.guess_separator(text))
+  heading = Heading.read(text)
   plain_text = heading.text() + heading.rest
   var reader = csv.named_reader(plain_text, heading.separator)
   var listings = List<Listing>(), positions = Map<Text, Size>()

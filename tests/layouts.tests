@@ -40,7 +40,7 @@ fn random_sheet(edit rng: random.Rng) -> Sheet {
 
 // Returns the heading and then each row, with their endings.
 fn Sheet.lines(self, edit rng: random.Rng) -> List<Text> {
-  separator = pick<csv.Separator>(edit rng, [',', ';', '\t'])
+  separator = pick<csv.Separator>(edit rng, [',', ';', '\t', '|'])
   var writer = csv.Writer.for_programs(separator, pick(edit rng, [csv.LineEnding.lf, :crlf]))
   List.filled_by(1 + @days.size, line => {
     writer.write_row(@columns.map(each => if line == 0 {
