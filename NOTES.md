@@ -5,6 +5,11 @@
 - **Are two times on the same minute out of order?** We say yes, since a countdown could only show one of them.
 - **Should a reminder that's listed twice ring twice?** We say yes: each entry in the list gets its own alarm.
 - **How does an authority supply its timetable?** We take records, or CSV with the columns that README.md gives. No real authority's file was at hand to try.
+- **Should a sheet have to end with a line break?** We say no, since many don't. But one that's cut off in its last cell may then still be accepted. If that column is imsak, the day can lose its imsak, and if it's the town, a row for Banjarbaru can go to Banjar. With isya last, as in README.md, it's refused.
+- **Should names match if they only look the same?** We say no. So a correction for "Kota Bogor" that has a no-break space or a zero-width character in it, as text from a web page may, makes a second town, and the first keeps its old times.
+- **Should a reminder for a time that isn't published be reported?** We say no: it's skipped on those days. So an imsak reminder never rings in a town that has no imsak, and an app has to check `schedule` to warn of that.
+- **Should a missing date's span allow for the adjustments?** We only go by the stored times. So if isya is adjusted to 23:59 on the stored dates, a countdown at 00:00 doesn't report a missing yesterday, whose isya might have come at 00:01.
+- **Should a timetable record its authority?** We say no. So another authority's sheet silently replaces the dates that it shares, and leaves the rest.
 
 ## Rules that must always hold
 1. Every time I read back is the exact minute that my authority published.
@@ -27,4 +32,4 @@
 - One import may repeat a date only with the same times. A later import replaces that date, and keeps the town's other dates and its adjustments.
 - A later import is refused if the town's adjustments would put it out of order, or if it has another zone. Change the adjustments, or remove the town, first.
 - A sheet with a heading and no rows adds nothing, and isn't an error. A text without that heading is refused, even if it's empty. So is a sheet with two of any of its eleven columns. Other columns may share a heading.
-- A timetable doesn't record its authority. To change authority, start a new timetable, since adding to the old one would mix them.
+- To change authority, start a new timetable, since adding to the old one would mix them.
