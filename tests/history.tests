@@ -6,11 +6,12 @@ import jadwal { Adjustments, ClockTime, Missing, Prayer, Refused, Schedule, Time
 import random
 import ./helpers { ordinary_day }
 import ./plain { PlainTown }
+import ./spellings { as_imported, cell, respelled }
 
-// Each town has two spellings.
-const spellings: List<Text> = ["Kota Bogor", "KOTA BOGOR", "Bogor", "bogor", "Bénoa", "BÉNOA"]
+// Each town has two spellings, which are spaced in a new way each time that they're used.
+const names: List<Text> = ["Kota Bogor", "KOTA BOGOR", "Bogor", "bogor", "Bénoa", "BÉNOA"]
 
-data Listing { spelling: Size, zone: Zone, days: List<Schedule> }
+data Listing { spelling: Size, name: Text, zone: Zone, days: List<Schedule> }
 
 data ModelTown {
   name: Text,
@@ -31,8 +32,8 @@ fn ModelTown.is_ordered(self) -> Bool {
 // Returns none if the import should be refused.
 fn imported(take model: Model, listings: [Listing]) -> Model? {
   var given = Map<(Int, Int), Schedule>()
-  for Listing { spelling, zone, days } in listings {
-    edit town = model.get_or_insert(spelling / 2, ModelTown { name: spellings[spelling], zone })
+  for Listing { spelling, name, zone, days } in listings {
+    edit town = model.get_or_insert(spelling / 2, ModelTown { name, zone })
     if town.zone != zone { return none }
     for day in days {
       if given.get_or_insert((spelling / 2, day.date.day_number()), day) != day { return none }
@@ -45,7 +46,7 @@ fn imported(take model: Model, listings: [Listing]) -> Model? {
 
 // A late isya makes a wide day, crosses midnight or comes after the next day's first time.
 fn random_listing(edit rng: random.Rng) -> Listing {
-  spelling = rng.below(spellings.size)
+  spelling = rng.below(names.size)
   (first, step, delay) = (rng.below(40), [1, 1, 1, 2, -1][rng.below(5)], rng.below(3))
   days = List.filled_by(1 + rng.below(12), i => {
     day = first + step * i
@@ -57,17 +58,18 @@ fn random_listing(edit rng: random.Rng) -> Listing {
     }
   })
 
-  Listing { spelling, zone: Zone.all[if rng.below(12) == 0 { 0 } else { spelling / 2 }], days }
+  zone = Zone.all[if rng.below(12) == 0 { 0 } else { spelling / 2 }]
+  Listing { spelling, name: respelled(edit rng, names[spelling]), zone, days }
 }
 
 // A comma in a quoted cell keeps the quick reader from reading the sheet.
 fn sheet_of(listings: [Listing], is_slow: Bool) -> Text {
   var text = "note,town,zone,date,imsak,subuh,terbit,dhuha,dzuhur,ashar,maghrib,isya\n"
-  for Listing { spelling, zone, days } in listings {
+  for Listing { name, zone, days, .. } in listings {
     for day in days {
       times = Prayer.all.map(prayer => day.get(prayer)?.text() else "").join(",")
       note = if is_slow { "\"a, b\"" } else { "" }
-      text.add("{note},{spellings[spelling]},{zone},{day.date},{times}\n")
+      text.add("{note},{cell(name)},{zone},{day.date},{times}\n")
     }
   }
 
@@ -75,22 +77,23 @@ fn sheet_of(listings: [Listing], is_slow: Bool) -> Text {
 }
 
 fn take_step(edit rng: random.Rng, edit timetable: Timetable, edit model: Model) {
-  spelling = rng.below(spellings.size)
-  name = spellings[spelling]
+  spelling = rng.below(names.size)
+  name = respelled(edit rng, names[spelling])
   match rng.below(10) {
     0 | 1 => {
       listing = random_listing(edit rng)
       if imported(model, [listing]) is some(after) {
-        timetable.add(spellings[listing.spelling], listing.zone, listing.days)
+        timetable.add(listing.name, listing.zone, listing.days)
         model = after
       } else {
-        expect timetable.add(spellings[listing.spelling], listing.zone, listing.days) fails _
+        expect timetable.add(listing.name, listing.zone, listing.days) fails _
       }
     }
     2..=5 => {
       listings = List.filled_by(1 + rng.below(3), _ => random_listing(edit rng))
       text = sheet_of(listings, rng.below(4) == 0)
-      if imported(model, listings) is some(after) {
+      trimmed = listings.map(each => Listing { ..each, name: as_imported(each.name) })
+      if imported(model, trimmed) is some(after) {
         timetable.add_csv(text)
         model = after
       } else {
@@ -128,7 +131,7 @@ fn take_step(edit rng: random.Rng, edit timetable: Timetable, edit model: Model)
 
 fn expect_same(timetable: Timetable, model: Model) {
   expect timetable.town_names() == model.map((_, town) => town.name)
-  for spelling, name in spellings {
+  for spelling, name in names {
     if model.get(spelling / 2) is some(expected) {
       town = timetable.town(name)
       expect town.zone == expected.zone and town.adjustments() == expected.adjustments

@@ -3,7 +3,9 @@
 import codec
 import csv
 import jadwal { Adjustments, Missing, Refused, Schedule, Timetable }
+import random
 import ./helpers { clock, january, ordinary_day, wib }
+import ./spellings { as_imported, cell, invisibles, respelled, spaces }
 
 const header = "town,zone,date,imsak,subuh,terbit,dhuha,dzuhur,ashar,maghrib,isya\n"
 
@@ -110,4 +112,85 @@ test "saved bytes that hold one town under two spellings are refused" {
   )
 
   expect Timetable.from_bytes(saved) fails :invalid_contents
+}
+
+// Each line is one town, and no two lines are.
+const towns: List<List<Text>> = [
+  ["Kota Bogor", "KOTA bogor"],
+  ["KotaBogor"],
+  ["Kota-Bogor"],
+  ["Kota. Bogor"],
+  ["Kota B ogor"],
+  ["Kota B\u{43e}gor", "Kota B\u{41e}gor"],
+  ["Kota Bóg\u{f3}r", "KOTA BO\u{301}GO\u{301}R"],
+  ["Kota \u{ff22}ogor"],
+  ["Kota Bogor\u{0}"],
+  ["Bogor"],
+  ["Kab. Ogan Komering Ulu Selatan", "kab. ogan komering ulu selatan"],
+  ["Kab. Kepulauan Siau Tagulandang Biaro", "KAB. KEPULAUAN SIAU TAGULANDANG BIARO"],
+  ["Kab. Kepulauan Siau TagulandangBiaro"],
+]
+
+fn spelling_of(town: Int, edit rng: random.Rng) -> Text {
+  respelled(edit rng, towns[town][rng.below(towns[town].size)])
+}
+
+test "every day reaches its own town and no other, however they're spelled" (seed: u32) {
+  var rng = random.new(seed)
+
+  // Each day is for one town. They come one at a time, or in sheets of any size.
+  owners = List.filled_by(24, _ => rng.below(towns.size))
+  var timetable = Timetable(), first_names = Map<Int, Text>(), day = 0
+  for batch in owners.chunks([1, 3, 24][rng.below(3)]) {
+    is_sheet = rng.below(4) > 0
+    var rows = ""
+    for town in batch {
+      name = spelling_of(town, edit rng)
+      _ = first_names.get_or_insert(town, if is_sheet { as_imported(name) } else { name })
+      if is_sheet {
+        rows.add(row(cell(name), day))
+      } else {
+        timetable.add(name, :wib, [ordinary_day(day)])
+      }
+
+      day += 1
+    }
+
+    timetable.add_csv(header + rows)
+  }
+
+  if rng.below(2) == 0 { timetable = Timetable.from_bytes(timetable.to_bytes()) }
+  expect timetable.town_names() == first_names.values()
+  for town in 0..towns.size {
+    name = spelling_of(town, edit rng)
+    if first_names.has(town) {
+      days = List.filled_by(owners.size, each => each).filter(each => owners[each] == town)
+      expect timetable.town(name).dates() == days.map(each => january(each))
+    } else {
+      expect timetable.town(name) fails :town(missing) and missing == name
+    }
+  }
+}
+
+test "each character of Unicode is left out, is a space or makes another town" {
+  set_time_limit(120s)
+  timetable = imported(row("Kota Bogor") + row("KotaBogor"))
+  for code in u32(0)..=0x10_ffff {
+    char = Char.of(code) else continue
+    found: Str = timetable.town("Kota{char}Bogor").name catch :town(_) { "" }
+    expect found
+      == if invisibles.has(char) {
+        "KotaBogor"
+      } else if spaces.has(char) {
+        "Kota Bogor"
+      } else {
+        ""
+      }
+  }
+}
+
+test "a row whose name has only spaces and invisible characters is refused" (seed: u32) {
+  var rng = random.new(seed)
+  rows = row("Bogor") + row(cell(respelled(edit rng, ["", " "][rng.below(2)])))
+  expect imported(rows) fails csv.RecordError { line: 3, column: "town", .. }
 }
