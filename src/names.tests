@@ -11,7 +11,28 @@ test "every ASCII character, anywhere in a name of any size, gets Unicode's key"
   }
 }
 
-test "names share a key only if Unicode says so" {
+// The quick path reads eight bytes at a time, so a pair may be split between two of its words.
+test "any two characters that might be spaces, anywhere in a name, get the plain path's key" {
+  near_spaces = "\u{8}\t\n\u{b}\r\u{e}\u{1f} !\u{a0}".char_list()
+  for size in [0, 7, 8, 29, 30, 42] {
+    for at in 0..=size {
+      for first in near_spaces {
+        for second in near_spaces {
+          name = "{"Q".repeat(at)}{first}{second}{"Q".repeat(size - at)}"
+          expect NameKey(name) == from_any_name(name)
+        }
+      }
+    }
+  }
+}
+
+// Missing it would only make a search slower, which no other test would notice.
+test "an ordinary name of any size takes the quick path" {
+  name = "Kab. Kepulauan Siau Tagulandang Biaro"
+  for size in 1..=name.size { expect is_tidy_ascii(name[..size].trim()) }
+}
+
+test "names with no odd spacing inside share a key only if Unicode says so" {
   long = "Kabupaten Kepulauan Siau Tagulandang Biaro"
   names: List<Text> = [
     "",

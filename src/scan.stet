@@ -99,7 +99,7 @@ fn Columns.read(self, cells: [Cell]) -> Record? {
   }
 
   town = (try cells.get(@town)).text
-  if town.is_blank() { return none }
+  if names.is_blank(town) { return none }
   zone = try Zone.read((try cells.get(@zone)).text)
   Record { town, zone, date: try Date.parse((try cells.get(@date)).text), row }
 }

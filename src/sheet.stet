@@ -5,7 +5,6 @@ part heading, scan, pattern
 import csv
 import masks
 import time { Date, DayNumber }
-import unicode
 import ./edition { Edition, Rows }
 import ./lanes
 import ./names { NameKey }
@@ -16,7 +15,7 @@ import ./town { Zone }
 
 pub data Listing { name: Text, zone: Zone, schedules: List<Schedule> = [] }
 
-type TownName = Text where not it.is_blank(), "can't be blank"
+type TownName = Text where not names.is_blank(it), "can't be blank"
 
 data Row {
   town: TownName,
@@ -39,13 +38,13 @@ pub fn read_listings(text: Str) -> List<Listing> {
   heading = Heading.read(text)
   plain_text = heading.text() + heading.rest
   var reader = csv.named_reader(plain_text, heading.separator)
-  var listings = List<Listing>(), positions = Map<Text, Size>()
+  var listings = List<Listing>(), positions = Map<NameKey, Size>()
   while reader.next() {
     if reader.row.all(cell => cell.is_blank()) { continue }
     Row { town, zone, date, imsak, subuh, terbit, dhuha, dzuhur, ashar, maghrib, isya } =
       reader.decode<Row>(csv.RecordOptions { trim_cells: true })
 
-    position = positions.get_or_insert(unicode.name_key(town), listings.size)
+    position = positions.get_or_insert(NameKey(town), listings.size)
     if position == listings.size { listings.push(Listing { name: town, zone }) }
     edit listing = listings.get(position) else panic("each town has a listing")
     if listing.zone != zone { fail Refused { town, reason: :conflicting_zones } }

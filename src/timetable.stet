@@ -23,7 +23,7 @@ pub fn Timetable.new() -> Timetable {
   Timetable { towns: Map() }
 }
 
-// Finds a town by its name, ignoring only case and spaces at either end.
+// Finds a town by its name, ignoring case, spacing and invisible characters as README.md says.
 pub fn Timetable.town(self, name: Str) -> read Town fails Missing {
   from self
   claim succeeds == @towns.has(NameKey(name))
