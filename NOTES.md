@@ -6,7 +6,6 @@
 - **Should a reminder that's listed twice ring twice?** We say yes: each entry in the list gets its own alarm.
 - **How does an authority supply its timetable?** We take records, or CSV with the columns that README.md gives. No real authority's file was at hand to try.
 - **Should a sheet have to end with a line break?** We say no, since many don't. But one that's cut off in its last cell may then still be accepted. If that column is imsak, the day can lose its imsak, and if it's the town, a row for Banjarbaru can go to Banjar. With isya last, as in README.md, it's refused.
-- **Should names match if they only look the same?** We say no. So a correction for "Kota Bogor" that has a no-break space or a zero-width character in it, as text from a web page may, makes a second town, and the first keeps its old times.
 - **Should a reminder for a time that isn't published be reported?** We say no: it's skipped on those days. So an imsak reminder never rings in a town that has no imsak, and an app has to check `schedule` to warn of that.
 - **Should a missing date's span allow for the adjustments?** We only go by the stored times. So if isya is adjusted to 23:59 on the stored dates, a countdown at 00:00 doesn't report a missing yesterday, whose isya might have come at 00:01.
 - **Should a timetable record its authority?** We say no. So another authority's sheet silently replaces the dates that it shares, and leaves the rest.
@@ -19,6 +18,8 @@
 5. Each reminder comes once, at the right moment, whichever side of midnight that is.
 6. If my town or a date isn't in the timetable, I'm told so, and never given a guess.
 7. An ordinary day takes about eight bytes on my phone.
+8. A correction that's accepted reaches my town, whatever kinds of space, or invisible characters from README.md's list, are in its name.
+9. Names that differ in any other way than README.md allows are never taken for one town, and a town that isn't there is still reported.
 
 ## Other rules
 - At the very instant of a time, the next time is the one after it. Imsak, terbit and dhuha count as next times where they're published.
@@ -28,7 +29,8 @@
 - A time that's adjusted across midnight stays in its own date's schedule. It may not reach the neighboring day's times, if that day is stored.
 - An adjustment is a whole number of minutes, less than a day either way. It counts from the published time, and applies to all of a town's dates.
 - A published time has to be on its own date or the next, and published times that are out of order are refused.
-- Town names match apart from case and spaces at either end, so "Kota Bogor" isn't found as "Bogor". A town keeps the spelling that it was first given.
+- Case in a name is ignored by Unicode's full folding, so ß matches ss, and the ligature ﬁ matches fi.
+- Only a sheet refuses a blank name. `add` and saved bytes may have one, and all blank names are one town.
 - One import may repeat a date only with the same times. A later import replaces that date, and keeps the town's other dates and its adjustments.
 - A later import is refused if the town's adjustments would put it out of order, or if it has another zone. Change the adjustments, or remove the town, first.
 - A sheet with a heading and no rows adds nothing, and isn't an error. A text without that heading is refused, even if it's empty. So is a sheet with two of any of its eleven columns. Other columns may share a heading.
