@@ -1,14 +1,7 @@
 # Notes
 
 ## Open questions
-- **Which times make a day?** SPEC.md doesn't list them. We take the eight that Indonesian timetables print: imsak, subuh, terbit, dhuha, dzuhur, ashar, maghrib and isya. The five prayers are required. Imsak, terbit and dhuha may be left out on any day, since not every authority publishes them.
-- **Are two times on the same minute out of order?** We say yes, since a countdown could only show one of them.
-- **Should a reminder that's listed twice ring twice?** We say yes: each entry in the list gets its own alarm.
-- **How does an authority supply its timetable?** We take records, or CSV with the columns that README.md gives. No real authority's file was at hand to try.
-- **Should a sheet have to end with a line break?** We say no, since many don't. But one that's cut off in its last cell may then still be accepted. If that column is imsak, the day can lose its imsak, and if it's the town, a row for Banjarbaru can go to Banjar. With isya last, as in README.md, it's refused.
-- **Should a reminder for a time that isn't published be reported?** We say no: it's skipped on those days. So an imsak reminder never rings in a town that has no imsak, and an app has to check `schedule` to warn of that.
-- **Should a missing date's span allow for the adjustments?** We only go by the stored times. So if isya is adjusted to 23:59 on the stored dates, a countdown at 00:00 doesn't report a missing yesterday, whose isya might have come at 00:01.
-- **Should a timetable record its authority?** We say no. So another authority's sheet silently replaces the dates that it shares, and leaves the rest.
+None.
 
 ## Rules that must always hold
 1. Every time I read back is the exact minute that my authority published.
@@ -22,16 +15,21 @@
 9. Names that differ in any other way than README.md allows are never taken for one town, and a town that isn't there is still reported.
 
 ## Other rules
+- A day has the eight times that Indonesian timetables print: imsak, subuh, terbit, dhuha, dzuhur, ashar, maghrib and isya. The five prayers are required. Imsak, terbit and dhuha may be left out on any day.
+- Two times on the same minute are out of order, since a countdown could only show one of them.
+- A reminder that's listed twice rings twice. One whose time isn't published on a date is skipped there, and isn't reported.
 - At the very instant of a time, the next time is the one after it. Imsak, terbit and dhuha count as next times where they're published.
 - After the last stored isya, or before a gap, the countdown reports the following date as missing. It doesn't jump to a later one.
 - A missing date is taken to have times anywhere from its midnight to the next, or as far beyond those as any of the town's stored times go. A reminder that could be due for a time in that span reports the date.
+- That span only goes by the stored times. So if isya is adjusted to 23:59 on the stored dates, a countdown at 00:00 doesn't report a missing yesterday, whose isya might have come at 00:01.
 - The countdown goes through the dates in order, from the first whose span isn't over, and reports one that's missing. It stops at the first stored time that's still to come, since a later date's times would have to follow that one.
 - A time that's adjusted across midnight stays in its own date's schedule. It may not reach the neighboring day's times, if that day is stored.
 - An adjustment is a whole number of minutes, less than a day either way. It counts from the published time, and applies to all of a town's dates.
 - A published time has to be on its own date or the next, and published times that are out of order are refused.
 - Case in a name is ignored by Unicode's full folding, so ß matches ss, and the ligature ﬁ matches fi.
 - Only a sheet refuses a blank name. `add` and saved bytes may have one, and all blank names are one town.
+- An authority's timetable comes as records, or as CSV with the columns that README.md gives. A sheet needn't end with a line break.
 - One import may repeat a date only with the same times. A later import replaces that date, and keeps the town's other dates and its adjustments.
 - A later import is refused if the town's adjustments would put it out of order, or if it has another zone. Change the adjustments, or remove the town, first.
 - A sheet with a heading and no rows adds nothing, and isn't an error. A text without that heading is refused, even if it's empty. So is a sheet with two of any of its eleven columns. Other columns may share a heading.
-- To change authority, start a new timetable, since adding to the old one would mix them.
+- A timetable doesn't record its authority.
