@@ -1,26 +1,33 @@
 # Notes
 
 ## Open questions
-None.
+1. Should a missing date hold back a stored neighbor's alarm that a clean check has promised (rule 11)? Say isya is adjusted to 00:29, the timetable ends on 01-14, and a daily isya reminder is checked up to 01-14. The check lists nothing, but asking for that last alarm reports 01-15, whose span has begun by then. That's the present rule for missing dates, which the ticket keeps, so it stays. It takes a time that crosses midnight, and doesn't happen if the reminder's own first and last dates are the ones that were checked.
+2. Is it enough that today's apps build unchanged but for code that relies on a Reminder having just two plain fields? It has a third now, which can own a list of dates. So a pattern that lists its fields needs `..`, a Reminder or an Alarm isn't `Plain`, and one that's used after the place that it was matched in has changed needs `copy`. The compiler points to each. The only way around that is a second kind of reminder and of alarm, with calls of their own, and the ticket asks for one kind.
 
 ## Rules that must always hold
 1. Every time I read back is the exact minute that my authority published.
 2. My adjustments move each time by exactly the minutes I asked for.
 3. My times are never out of order. An adjustment that would do that is refused, and changes nothing.
 4. The countdown is to the very next time, even if that's after midnight.
-5. Each reminder comes once, at the right moment, whichever side of midnight that is.
+5. A reminder rings once, at the right moment, for each of its days that has its time, and for no other day, whichever side of midnight the alarm falls.
 6. If my town or a date isn't in the timetable, I'm told so, and never given a guess.
 7. An ordinary day takes about eight bytes on my phone.
 8. A correction that's accepted reaches my town, whatever kinds of space, or invisible characters from README.md's list, are in its name.
 9. Names that differ in any other way than README.md allows are never taken for one town, and a town that isn't there is still reported.
+10. I'm told of a missing date that my reminder needs, and never of one that isn't among its days.
+11. If the check lists nothing, my reminder has an alarm for every one of its days between those dates.
 
 ## Other rules
 - A day has the eight times that Indonesian timetables print: imsak, subuh, terbit, dhuha, dzuhur, ashar, maghrib and isya. The five prayers are required. Imsak, terbit and dhuha may be left out on any day.
 - Two times on the same minute are out of order, since a countdown could only show one of them.
-- A reminder that's listed twice rings twice. One whose time isn't published on a date is skipped there, and isn't reported.
+- A reminder's days are the dates that meet all that it's given: weekdays, a first date, a last date and dates to leave out. With none of them it rings daily. One with no days never rings, and isn't an error.
+- The date that counts is that of the schedule that the prayer is in, and not the one on which the alarm rings. An Islamic date is never worked out.
+- A reminder that's listed twice rings twice. One whose time isn't published on one of its days is skipped there, and only the check reports that.
+- The next alarms are empty when no reminder can ever ring again, for a stored date or a missing one. A reminder with no last date is never over, unless it has no weekdays.
+- The check lists a reminder's days between two dates, both included, that aren't stored, and those that don't publish its time. It never fails.
 - At the very instant of a time, the next time is the one after it. Imsak, terbit and dhuha count as next times where they're published.
 - After the last stored isya, or before a gap, the countdown reports the following date as missing. It doesn't jump to a later one.
-- A missing date is taken to have times anywhere from its midnight to the next, or as far beyond those as any of the town's stored times go. A reminder that could be due for a time in that span reports the date.
+- A missing date is taken to have times anywhere from its midnight to the next, or as far beyond those as any of the town's stored times go. A reminder that could be due for a time in that span reports the date, if it's one of its days.
 - That span only goes by the stored times. So if isya is adjusted to 23:59 on the stored dates, a countdown at 00:00 doesn't report a missing yesterday, whose isya might have come at 00:01.
 - The countdown goes through the dates in order, from the first whose span isn't over, and reports one that's missing. It stops at the first stored time that's still to come, since a later date's times would have to follow that one.
 - A time that's adjusted across midnight stays in its own date's schedule. It may not reach the neighboring day's times, if that day is stored.
