@@ -4,6 +4,7 @@ pub module
 
 must only panic explicitly
 
+import ./src/chosen_days
 import ./src/problems
 import ./src/schedule
 import ./src/timetable
@@ -23,6 +24,8 @@ pub type Town = town.Town
 pub type Event = town.Event
 pub type Countdown = town.Countdown
 pub type Reminder = town.Reminder
+pub type ChosenDays = chosen_days.ChosenDays
+pub type Weekday = chosen_days.Weekday
 pub type Alarm = town.Alarm
 
 pub type Missing = problems.Missing
