@@ -82,12 +82,44 @@ pub fn next_alarms_skip_no_reminder(
   reminder: Reminder,
   date: Date,
 ) -> Bool {
-  require reminders.has(reminder)
+  require reminders.has(reminder), is_day_of(reminder, date)
   claim if succeeds { result }
 
-  first = town.next_alarms(reminders, now).first() else return false
+  alarms = town.next_alarms(reminders, now)
   at = instant_of(town, date, reminder.prayer) else return true
-  not (now.micros() < at - reminder.before.micros() < first.at.micros())
+  due = at - reminder.before.micros()
+  due <= now.micros() or (alarms.first() is some(first) and first.at.micros() <= due)
+}
+
+// A daily reminder is never over.
+pub fn daily_reminder_never_ends(town: Town, reminders: [Reminder], now: Moment) -> Bool {
+  require reminders.any(reminder => reminder.days is none)
+  claim if succeeds { result }
+
+  not town.next_alarms(reminders, now).is_empty()
+}
+
+// No alarm is for a date that isn't one of its reminder's days.
+pub fn rings_on_no_other_day(
+  town: Town,
+  reminders: [Reminder],
+  from: Moment,
+  until: Moment,
+  alarm: Alarm,
+) -> Bool {
+  require not is_day_of(alarm.reminder, alarm.event.date)
+  claim if succeeds { result }
+
+  not town.alarms(reminders, from, until).has(alarm)
+    and not town.next_alarms(reminders, from).has(alarm)
+}
+
+// A date is only reported to a reminder that has it among its days.
+pub fn is_told_of_no_other_day(town: Town, reminders: [Reminder], from: Moment, until: Moment) {
+  claim if fails :date(date) { reminders.any(reminder => is_day_of(reminder, date)) }
+
+  _ = town.alarms(reminders, from, until) catch :outside_calendar { return }
+  _ = town.next_alarms(reminders, from)
 }
 
 // An alarm isn't lost or repeated where one window ends and the next starts.
@@ -105,6 +137,10 @@ pub fn windows_add_up(
   whole = town.alarms(reminders, from, until)
   (first, second) = (town.alarms(reminders, from, edge), town.alarms(reminders, edge, until))
   proof_only(first.count_of(alarm) + second.count_of(alarm) == whole.count_of(alarm))
+}
+
+fn is_day_of(reminder: Reminder, date: Date) -> Bool {
+  if reminder.days is some(days) { days.has(date) } else { true }
 }
 
 // When a time in a schedule comes, in microseconds since 1970.

@@ -5,8 +5,17 @@ part of town
 
 const micros_per_minute = 60_000_000
 
-// Asks for an alarm each day, some time before a prayer. If `before` is negative, it comes after.
-pub data Reminder { prayer: Prayer, before: Duration = 0s }
+// Asks for an alarm some time before a prayer, on each of its days, or daily if none are chosen. If
+// `before` is negative, it comes after. The date that counts is that of the prayer's schedule, and
+// not the one on which the alarm rings.
+pub data Reminder { prayer: Prayer, before: Duration = 0s, days: ChosenDays? = none }
+
+// Returns the first of a reminder's days that's `start` or later, unless they're over by then.
+inline fn Reminder.first_day_from(self, start: Int) -> Int? {
+  require start.abs() < 1 << 40
+
+  if @days is some(days) { days.first_from(start) } else { start }
+}
 
 pub data Alarm { at: Moment, reminder: Reminder, event: Event }
 
@@ -27,7 +36,8 @@ pub fn Town.alarms(self, reminders: [Reminder], from: Moment, until: Moment) -> 
 }
 
 // Returns the first alarm after `now`, and any others at that same moment. The list is only empty
-// if there are no reminders. It fails if a missing date could have an alarm as soon as those.
+// if no reminder can ever ring again. It fails if a missing date could have an alarm as soon as
+// those.
 pub fn Town.next_alarms(self, reminders: [Reminder], now: Moment) -> List<Alarm> fails Missing {
   claim if succeeds { @are_next_alarms(result, reminders, now.micros()) }
   claim if fails missing { @lacks_next_alarms(missing, reminders, now.micros()) }
@@ -40,7 +50,13 @@ fn Town.search_next_alarms(self, reminders: [Reminder], now: Moment) -> List<Ala
   claim if fails missing { @lacks_next_alarms(missing, reminders, now.micros()) }
 
   from = now.micros() + 1
-  soonest = reminders.map(reminder => @quiet_until(reminder, from)).min() else return []
+  soonest = reminders.filter_map(reminder => @quiet_until(reminder, from)).min() else return []
+  prove every reminder in reminders {
+    if @quiet_until(reminder, from) is some(end) { soonest <= end }
+  }
+
+  prove @are_quiet(reminders, from, soonest)
+  prove any reminder in reminders { @quiet_until(reminder, from) == soonest }
   @alarms_between(reminders, from, soonest + 1)
 }
 
@@ -75,26 +91,32 @@ fn Town.alarms_between(self, reminders: [Reminder], from: Instant, until: Instan
     }
 
     last_day = (end - 1 - @reach.first).floor_div(minutes_per_day)
-    for day in @first_day_reaching(start)..last_day + 1 {
+    var next = @first_day_reaching(start)
+    while reminder.first_day_from(next) is some(day) and day <= last_day {
+      invariant @first_day_reaching(start) <= next <= max(@first_day_reaching(start), last_day + 1)
       invariant if alarms.is_empty() { found.is_empty() }
       invariant every earlier: Int {
-        if earlier < day and @could_ring(earlier, reminder, from, until) { @has(earlier) }
+        if earlier < next and @could_ring(earlier, reminder, from, until) { @has(earlier) }
       }
 
       invariant every earlier: Int {
         if alarms.is_empty()
-            and earlier < day
+            and earlier < next
+            and reminder.has_day(earlier)
             and @minute(earlier, reminder.prayer) is some(minute) {
           not (start <= 1440 * earlier + minute < end)
         }
       }
 
       invariant every alarm: Alarm {
-        is_added = alarm.reminder == reminder and alarm.event.date.day_number() < day
+        is_added = alarm.reminder == reminder and alarm.event.date.day_number() < next
         alarms.count_of(alarm)
           == found.count_of(alarm) + Int(is_added and @is_due(alarm, from, until))
       }
 
+      decreases last_day - next
+
+      next = day + 1
       prove @could_ring_at(day, reminder, max(start - 1440 * day, @reach.first), from, until)
       minute = @times.minute_in(@index_of(day), Int(reminder.prayer)) else continue
       if start <= day * minutes_per_day + minute < end {
@@ -106,7 +128,7 @@ fn Town.alarms_between(self, reminders: [Reminder], from: Instant, until: Instan
       }
     }
 
-    // The days on either side of those can't reach the window.
+    // Its days on either side of those can't reach the window.
     prove if alarms.is_empty() { @is_quiet(reminder, from, until) }
   }
 
@@ -115,18 +137,22 @@ fn Town.alarms_between(self, reminders: [Reminder], from: Instant, until: Instan
 }
 
 // Returns the first instant, at or after `from`, at which a reminder is due or a missing date could
-// make it due.
-fn Town.quiet_until(self, reminder: Reminder, from: Instant) -> Int {
+// make it due. Returns none if that never happens.
+fn Town.quiet_until(self, reminder: Reminder, from: Instant) -> Int? {
   require from.abs() <= (1 << 59) + 1
-  claim result.abs() < 1 << 61
-  claim result >= from and @is_quiet(reminder, from, result)
-  claim not (@is_quiet(reminder, from, result + 1) and @has_dates_for(reminder, from, result + 1))
+  claim if result is none { @is_finished(reminder, from) }
+  claim if result is some(end) {
+    end.abs() < 1 << 61
+      and end >= from
+      and @is_quiet(reminder, from, end)
+      and not (@is_quiet(reminder, from, end + 1) and @has_dates_for(reminder, from, end + 1))
+  }
 
   start = @first_minute_from(from + reminder.before.micros())
-  found = @first_possible_minute(reminder.prayer, start)
+  found = try @first_possible_minute(reminder, start)
   spec quiet = @midnight(0) + 60_000_000 * found - reminder.before.micros()
   prove every day: Int {
-    if @reach.first <= found - 1440 * day <= @reach.last {
+    if reminder.has_day(day) and @reach.first <= found - 1440 * day <= @reach.last {
       @could_ring(day, reminder, from, quiet + 1)
     }
   } by {
@@ -136,40 +162,61 @@ fn Town.quiet_until(self, reminder: Reminder, from: Instant) -> Int {
   (found - @zone.minutes_from_utc()) * micros_per_minute - reminder.before.micros()
 }
 
-fn Town.first_possible_minute(self, prayer: Prayer, start: Int) -> Int {
+fn Town.first_possible_minute(self, reminder: Reminder, start: Int) -> Int? {
   require start.abs() < 1 << 40
-  claim start <= result <= max(start, 1 << 32)
+  claim if result is some(found) { start <= found <= max(start + 14 * 1440, 1 << 32) }
   claim every day: Int {
-    if @minute(day, prayer) is some(minute) { not (start <= 1440 * day + minute < result) }
-  }
-
-  claim any day: Int {
-    if @has(day) {
-      @minute(day, prayer) == result - 1440 * day
-    } else {
-      @reach.first <= result - 1440 * day <= @reach.last
+    if reminder.has_day(day)
+        and @minute(day, reminder.prayer) is some(minute)
+        and start <= 1440 * day + minute {
+      result is some(found) and found <= 1440 * day + minute
     }
   }
 
-  var day = @first_day_reaching(start)
-  while @calendar.position(day) is some(index) {
+  claim if result is some(found) {
+    any day: Int {
+      reminder.has_day(day)
+        and if @has(day) {
+          @minute(day, reminder.prayer) == found - 1440 * day
+        } else {
+          @reach.first <= found - 1440 * day <= @reach.last
+        }
+    }
+  } else {
+    reminder.days is not none and every day: Int {
+      if reminder.has_day(day) and start <= 1440 * day + @reach.last { @has(day) }
+    }
+  }
+
+  var next = @first_day_reaching(start)
+  while reminder.first_day_from(next) is some(day) {
+    invariant @first_day_reaching(start) <= next <= max(@first_day_reaching(start), 2_932_897)
     invariant every earlier: Int {
-      if earlier < day and @minute(earlier, prayer) is some(minute) {
+      if @first_day_reaching(start) <= earlier < next and reminder.has_day(earlier) {
+        @has(earlier)
+      }
+    }
+
+    invariant every earlier: Int {
+      if earlier < next
+          and reminder.has_day(earlier)
+          and @minute(earlier, reminder.prayer) is some(minute) {
         1440 * earlier + minute < start
       }
     }
 
-    decreases (1 << 32) - day
+    decreases (1 << 32) - next
 
-    if @times.minute_in(index, Int(prayer)) is some(minute)
+    index = @calendar.position(day) else return max(start, day * minutes_per_day + @reach.first)
+    if @times.minute_in(index, Int(reminder.prayer)) is some(minute)
         and day * minutes_per_day + minute >= start {
       return day * minutes_per_day + minute
     }
 
-    day += 1
+    next = day + 1
   }
 
-  max(start, day * minutes_per_day + @reach.first)
+  none
 }
 
 // Returns the first local minute that begins at an instant or after it.

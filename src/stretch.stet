@@ -74,7 +74,7 @@ inline fn Stretch.instant(self, index: u32, minute: Int) -> Int {
   (Int(@start) + Int(index) * minutes_per_day + minute) * micros_per_minute
 }
 
-// Returns what `next_alarms` does.
+// Returns what `next_alarms` does, if every reminder is daily.
 inline fn Town.next_alarms_in_stretch(self, reminders: [Reminder], now: Moment) -> List<Alarm>? {
   claim if result is some(alarms) { @are_next_alarms(alarms, reminders, now.micros()) }
 
@@ -163,6 +163,7 @@ spec fn Town.is_next_due(self, due: Due, reminder: Reminder, now: Int) -> Bool {
 inline fn Town.next_due(self, reminder: Reminder, now: Moment) -> Due? {
   claim if result is some(due) { @is_next_due(due, reminder, now.micros()) }
 
+  if reminder.days is not none { return none }
   (lane, before) = (Int(reminder.prayer), reminder.before.micros())
   present = try @stretch.minutes_to(now.micros() + before)
   var index = present / minutes_per_day

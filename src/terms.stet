@@ -144,6 +144,10 @@ spec fn Town.is_over_before(self, end: Int, now: Int) -> Bool {
   }
 }
 
+spec fn Reminder.has_day(self, day: Int) -> Bool {
+  if @days is some(days) { days.has_day(day) } else { true }
+}
+
 // Whether these are all the alarms in a window, earliest first, and no missing date could add one.
 spec fn Town.are_alarms(
   self,
@@ -167,6 +171,7 @@ spec fn Town.times_due(self, alarm: Alarm, reminders: [Reminder], from: Int, unt
 spec fn Town.is_due(self, alarm: Alarm, from: Int, until: Int) -> Bool {
   @has_event(alarm.event)
     and alarm.event.prayer == alarm.reminder.prayer
+    and alarm.reminder.has_day(alarm.event.date.day_number())
     and alarm.at.micros() == alarm.event.at.micros() - alarm.reminder.before.micros()
     and from <= alarm.at.micros() < until
 }
@@ -192,9 +197,12 @@ spec fn Town.lacks_alarms(
   }
 }
 
-// Whether a time anywhere in a day's reach would have its alarm in the window.
+// Whether this is one of a reminder's days, and a time anywhere in its reach would have its alarm
+// in the window.
 spec fn Town.could_ring(self, day: Int, reminder: Reminder, from: Int, until: Int) -> Bool {
-  any minute in @reach.first..@reach.last + 1 { @could_ring_at(day, reminder, minute, from, until) }
+  reminder.has_day(day) and any minute in @reach.first..@reach.last + 1 {
+    @could_ring_at(day, reminder, minute, from, until)
+  }
 }
 
 spec fn Town.could_ring_at(
@@ -212,9 +220,20 @@ spec fn is_moment(instant: Int) -> Bool { -(1 << 59) <= instant <= 1 << 59 }
 
 // Whether these are all the alarms from just after `now` up to the moment of the first of them.
 spec fn Town.are_next_alarms(self, alarms: [Alarm], reminders: [Reminder], now: Int) -> Bool {
-  first = alarms.first() else return reminders.size == 0
+  first = alarms.first() else return every reminder in reminders { @is_finished(reminder, now + 1) }
   @are_alarms(alarms, reminders, now + 1, first.at.micros() + 1)
     and @are_quiet(reminders, now + 1, first.at.micros())
+}
+
+// Whether none of a reminder's days, stored or missing, could have its alarm at `from` or later.
+// That's never so for a daily one.
+spec fn Town.is_finished(self, reminder: Reminder, from: Int) -> Bool {
+  reminder.days is not none and every day: Int {
+    latest = if @has(day) { @minute(day, reminder.prayer) } else { Int(@reach.last) }
+    if reminder.has_day(day) and latest is some(minute) {
+      @midnight(day) + 60_000_000 * minute - reminder.before.micros() < from
+    }
+  }
 }
 
 // Whether a missing date could have an alarm as soon as any that's stored, or the next one is too
@@ -233,10 +252,10 @@ spec fn Town.are_quiet(self, reminders: [Reminder], from: Int, until: Int) -> Bo
   every reminder in reminders { @is_quiet(reminder, from, until) }
 }
 
-// Whether no stored time has its alarm in the window.
+// Whether no stored time on a reminder's days has its alarm in the window.
 spec fn Town.is_quiet(self, reminder: Reminder, from: Int, until: Int) -> Bool {
   every day: Int {
-    if @instant(day, reminder.prayer) is some(at) {
+    if reminder.has_day(day) and @instant(day, reminder.prayer) is some(at) {
       not (from <= at - reminder.before.micros() < until)
     }
   }

@@ -5,6 +5,7 @@ part terms, town_lemmas, upcoming, reminders, stretch, town_bytes
 import time { Date, DayNumber }
 import ./almanac { date_of }
 import ./calendar { Calendar }
+import ./chosen_days { ChosenDays }
 import ./edition { Edition }
 import ./lanes
 import ./order

@@ -2,11 +2,12 @@
 // wide days and times that cross midnight.
 
 import jadwal {
-  Adjustment, Adjustments, ClockTime, Prayer, Refused, Reminder, Schedule, Town, Zone,
+  Adjustment, Adjustments, Alarm, ChosenDays, ClockTime, Prayer, Refused, Reminder, Schedule, Town,
+  Weekday, Zone,
 }
 import random
 import time { Date }
-import ./plain { PlainTown }
+import ./plain { PlainDays, PlainTown }
 
 // A town has up to four dates before `middle`, and four from there on.
 data Era { middle: Date, has_gaps: Bool }
@@ -163,4 +164,67 @@ test "alarms agree with the plain version" (seed: u32) {
 
 fn missing_for(plain: PlainTown, reminders: [Reminder], first: Moment, last: Moment) -> List<Date> {
   reminders.flat_map(each => plain.missing_between(first + each.before, last + each.before))
+}
+
+// A reminder, and its days as the plain version has them.
+data Chosen { reminder: Reminder, days: PlainDays }
+
+fn random_chosen(edit rng: random.Rng, era: Era) -> Chosen {
+  prayer = Prayer.all[rng.below(8)]
+  before = [0s, 10m, 90s, -15m, 6h, -6h, 30h][rng.below(7)]
+  var days = PlainDays { weekdays: Weekday.all, first: none, last: none, except: [] }
+  if rng.below(5) == 0 {
+    return Chosen { reminder: Reminder { prayer, before }, days }
+  }
+
+  if rng.below(2) == 0 {
+    days.weekdays = List.filled_by(rng.below(8), _ => Weekday.all[rng.below(7)])
+  }
+
+  if rng.below(2) == 0 { days.first = era.date(rng.below(12) - 7) }
+  if rng.below(2) == 0 { days.last = era.date(rng.below(12) - 5) }
+  if rng.below(2) == 0 {
+    days.except = List.filled_by(rng.below(9), _ => era.date(rng.below(14) - 7))
+  }
+
+  chosen = ChosenDays(days.weekdays, days.first, days.last, days.except)
+  Chosen { reminder: Reminder { prayer, before, days: chosen }, days }
+}
+
+fn Chosen.alarms(self, plain: PlainTown) -> List<Alarm> {
+  plain.alarms([@reminder]).filter(alarm => @days.has(alarm.event.date))
+}
+
+// The first of its days that's missing, and could have an alarm from `first` to `last`.
+fn Chosen.first_missing(self, plain: PlainTown, first: Moment, last: Moment) -> Date? {
+  missing_for(plain, [@reminder], first, last).filter(date => @days.has(date)).min()
+}
+
+test "alarms on chosen days agree with the plain version" (seed: u32) {
+  var rng = random.new(seed)
+  era = each(eras)
+  (town, plain) = random_towns(edit rng, era)
+  for _ in 0..10 {
+    chosen = List.filled_by(1 + rng.below(3), _ => random_chosen(edit rng, era))
+    reminders = chosen.map(each => each.reminder)
+    all = chosen.flat_map(each => each.alarms(plain)).sorted_by(alarm => alarm.at)
+    edges = plain.alarms(reminders).map(alarm => alarm.at) + midnights(plain, era)
+    from = random_moment(edit rng, era, edges)
+    until = [from + 24h, from + 240h, random_moment(edit rng, era, edges)][rng.below(3)]
+    missing = chosen.filter_map(each => each.first_missing(plain, from, until - 1us))
+    if missing.is_empty() {
+      expect town.alarms(reminders, from, until) == all.filter(alarm => from <= alarm.at < until)
+    } else {
+      expect town.alarms(reminders, from, until) fails :date(date) and missing.has(date)
+    }
+
+    // A reminder that isn't over has a missing day long before the twentieth.
+    soonest = all.first_where(alarm => alarm.at > from)?.at else era.date(20).start_of_day()
+    needed = chosen.filter_map(each => each.first_missing(plain, from + 1us, soonest))
+    if needed.is_empty() {
+      expect town.next_alarms(reminders, from) == all.filter(alarm => alarm.at == soonest)
+    } else {
+      expect town.next_alarms(reminders, from) fails :date(date) and needed.has(date)
+    }
+  }
 }

@@ -1,7 +1,7 @@
 // A plain version of a town, written from the spec. It keeps whole schedules and scans them, and
 // calls none of the package's functions.
 
-import jadwal { Adjustments, Alarm, ClockTime, Event, Prayer, Reminder, Schedule }
+import jadwal { Adjustments, Alarm, ClockTime, Event, Prayer, Reminder, Schedule, Weekday }
 import time { Date }
 
 pub data PlainTown { dates: List<Date>, events: List<Event>, offset: Duration }
@@ -61,4 +61,14 @@ pub fn PlainTown.missing_between(self, first: Moment, last: Moment) -> List<Date
       and minutes.any(minute => midnight + 1m * minute >= first)
       and minutes.any(minute => midnight + 1m * minute <= last)
   })
+}
+
+// What a reminder was given for its days.
+pub data PlainDays { weekdays: List<Weekday>, first: Date?, last: Date?, except: List<Date> }
+
+pub fn PlainDays.has(self, date: Date) -> Bool {
+  names = ["monday", "tuesday", "wednesday", "thursday", "friday", "saturday", "sunday"]
+  @weekdays.any(weekday => weekday.name == names[date.weekday() - 1])
+    and (@first else date) <= date <= (@last else date)
+    and not @except.has(date)
 }
