@@ -27,6 +27,7 @@ pub type Reminder = town.Reminder
 pub type ChosenDays = chosen_days.ChosenDays
 pub type Weekday = chosen_days.Weekday
 pub type Alarm = town.Alarm
+pub type ReminderCheck = town.ReminderCheck
 
 pub type Missing = problems.Missing
 pub type Refused = problems.Refused

@@ -3,7 +3,7 @@
 // proofs.
 
 import time { Date }
-import ./jadwal { Alarm, Prayer, Reminder, Schedule, Timetable, Town, Zone }
+import ./jadwal { Alarm, Event, Prayer, Reminder, Schedule, Timetable, Town, Zone }
 
 // A day that was added reads back whole, whether its town is new or is being corrected.
 pub fn added_day_reads_back(
@@ -120,6 +120,41 @@ pub fn is_told_of_no_other_day(town: Town, reminders: [Reminder], from: Moment, 
 
   _ = town.alarms(reminders, from, until) catch :outside_calendar { return }
   _ = town.next_alarms(reminders, from)
+}
+
+// If the check lists nothing, each of the reminder's days has a time, and its alarm is in the
+// window that it falls in.
+pub fn clean_check_means_an_alarm(
+  town: Town,
+  reminder: Reminder,
+  first: Date,
+  last: Date,
+  date: Date,
+  from: Moment,
+  until: Moment,
+) -> Bool {
+  require first.day_number() <= date.day_number() <= last.day_number(), is_day_of(reminder, date)
+  claim succeeds and result
+
+  found = town.check_reminder(reminder, first, last)
+  if not (found.missing.is_empty() and found.unpublished.is_empty()) { return true }
+
+  at = instant_of(town, date, reminder.prayer) else return false
+  due = at - reminder.before.micros()
+  if not (from.micros() <= due < until.micros()) { return true }
+
+  // The window may still need another of the reminder's days, outside those that were checked.
+  alarms = town.alarms([reminder], from, until) catch missing {
+    return not (missing is :date(other)
+      and first.day_number() <= other.day_number() <= last.day_number())
+  }
+
+  clock = town.schedule(date).get(reminder.prayer) else return false
+  moment = Moment.checked_from_micros(at) else return false
+  event = Event { prayer: reminder.prayer, date, time: clock, at: moment }
+  alarm = Alarm { at: moment - reminder.before, reminder, event }
+  prove alarms.count_of(alarm) == 1
+  alarms.has(alarm)
 }
 
 // An alarm isn't lost or repeated where one window ends and the next starts.

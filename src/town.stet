@@ -1,6 +1,6 @@
 // One town's timetable, by date.
 
-part terms, town_lemmas, upcoming, reminders, stretch, town_bytes
+part terms, town_lemmas, upcoming, reminders, reminder_check, stretch, town_bytes
 
 import time { Date, DayNumber }
 import ./almanac { date_of }

@@ -1,6 +1,6 @@
 // Reminders that only ring on chosen days.
 
-import jadwal { Adjustments, Alarm, ChosenDays, Reminder, Schedule, Town }
+import jadwal { Adjustments, Alarm, ChosenDays, Reminder, ReminderCheck, Schedule, Town }
 import time { Date }
 import ./helpers { clock, january, wib }
 
@@ -146,4 +146,42 @@ test "a reminder with no last date isn't over when the calendar is" {
   [alarm] = town.next_alarms([jumat], last.start_of_day()) else panic("that's a Friday")
   expect town.next_alarms([jumat], alarm.at) fails :outside_calendar
   expect town.next_alarms([Reminder { ..jumat, days: ChosenDays(last: last) }], alarm.at).is_empty()
+}
+
+test "the check lists a reminder's days that are missing, and those without its time" {
+  expect jakarta(without_imsak: [6, 7]).check_reminder(imsak_for_fasts(), january(1), january(25))
+    == ReminderCheck { missing: [january(18), january(25)], unpublished: [january(7)] }
+
+  ramadan = date_in_2027(2, 8).through(date_in_2027(3, 9))
+  expect ramadan.size == 30
+  expect jakarta().check_reminder(sahur_in_ramadan(), january(1), date_in_2027(12, 31))
+    == ReminderCheck { missing: ramadan, unpublished: [] }
+}
+
+test "the check includes both of its dates, and lists nothing if they're backward" {
+  (town, daily) = (jakarta(missing: [5], without_imsak: [7]), Reminder { prayer: :imsak })
+  expect town.check_reminder(daily, january(5), january(7))
+    == ReminderCheck { missing: [january(5)], unpublished: [january(7)] }
+  expect town.check_reminder(daily, january(7), january(5))
+    == ReminderCheck { missing: [], unpublished: [] }
+}
+
+test "the check doesn't fail at the calendar's ends, for an absurd reminder or in an empty town" {
+  date = each(Date { year: 0, month: 1, day: 1 }, Date { year: 9999, month: 12, day: 31 })
+  before = Duration.from_seconds(each(Int.min_value(), 0, Int.max_value()))
+  expect Town("Jakarta", :wib, []).check_reminder(Reminder { prayer: :isya, before }, date, date)
+    == ReminderCheck { missing: [date], unpublished: [] }
+}
+
+// This is NOTES.md's first open question.
+test "after a clean check, an alarm past midnight can still need the next of its days" {
+  var town = jakarta()
+  town.adjust(Adjustments { isya: 300 })
+  (daily, now) = (Reminder { prayer: :isya }, wib(14, "12:00:00"))
+  expect town.check_reminder(daily, january(1), january(14))
+    == ReminderCheck { missing: [], unpublished: [] }
+  expect town.next_alarms([daily], now) fails :date(date) and date == january(15)
+
+  bounded = Reminder { ..daily, days: ChosenDays(first: january(1), last: january(14)) }
+  expect rings(town.next_alarms([bounded], now)) == [(wib(15, "00:29:00"), january(14))]
 }

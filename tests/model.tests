@@ -228,3 +228,32 @@ test "alarms on chosen days agree with the plain version" (seed: u32) {
     }
   }
 }
+
+test "the check agrees with the plain version, and every other day has its alarm" (seed: u32) {
+  var rng = random.new(seed)
+  era = each(eras)
+  (town, plain) = random_towns(edit rng, era)
+  for _ in 0..10 {
+    chosen = random_chosen(edit rng, era)
+    (first, last) = (era.date(rng.below(12) - 7), era.date(rng.below(12) - 5))
+    days = first.through(last).filter(date => chosen.days.has(date))
+    rung = chosen.alarms(plain).map(alarm => alarm.event.date)
+    found = town.check_reminder(chosen.reminder, first, last)
+    expect found.missing == days.filter(date => not plain.dates.has(date))
+    expect found.unpublished == days.filter(date => plain.dates.has(date) and not rung.has(date))
+
+    // An app that leaves out the missing days, and sleeps from one alarm to the next, hears the
+    // rest.
+    except = chosen.days.except + found.missing
+    stored = ChosenDays(chosen.days.weekdays, days.first() else continue, days.last(), except)
+    reminders = [Reminder { ..chosen.reminder, days: stored }]
+    var now = era.date(-20).start_of_day()
+    for date in days.filter(each => not (found.missing.has(each) or found.unpublished.has(each))) {
+      [alarm] = town.next_alarms(reminders, now) else panic("there's one alarm")
+      expect alarm.event.date == date
+      now = alarm.at
+    }
+
+    expect town.next_alarms(reminders, now).is_empty()
+  }
+}
