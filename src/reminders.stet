@@ -10,14 +10,32 @@ const micros_per_minute = 60_000_000
 // not the one on which the alarm rings.
 pub data Reminder { prayer: Prayer, before: Duration = 0s, days: ChosenDays? = none }
 
+pub data Alarm { at: Moment, reminder: Reminder, event: Event }
+
+// An app can't print a package's record by its parts if it may hold a list, so these do that for
+// it. A type that has its own text has to say that it can still be saved.
+pub Reminder is Shown {
+  fn text(self) -> Text {
+    chosen = if @days is some(days) { ", days: {days}" } else { "" }
+    "Reminder \{ prayer: {@prayer}, before: {@before}{chosen} }"
+  }
+}
+
+pub Alarm is Shown {
+  fn text(self) -> Text {
+    "Alarm \{ at: {@at}, reminder: {@reminder}, event: {@event} }"
+  }
+}
+
+pub Reminder is Bytes
+pub Alarm is Bytes
+
 // Returns the first of a reminder's days that's `start` or later, unless they're over by then.
 inline fn Reminder.first_day_from(self, start: Int) -> Int? {
   require start.abs() < 1 << 40
 
   if @days is some(days) { days.first_from(start) } else { start }
 }
-
-pub data Alarm { at: Moment, reminder: Reminder, event: Event }
 
 // Returns the alarms at or after `from` and before `until`, earliest first. So if each window
 // starts where the last one ended, no alarm is lost or repeated. It fails if a missing date could

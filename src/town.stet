@@ -2,6 +2,7 @@
 
 part terms, town_lemmas, upcoming, reminders, reminder_check, stretch, town_bytes
 
+import bytes { Bytes }
 import time { Date, DayNumber }
 import ./almanac { date_of }
 import ./calendar { Calendar }

@@ -16,7 +16,7 @@ test "reminders can be constants and keys, and can be printed" {
     Town("Jakarta", :wib, [ordinary_day(1)]).alarms(usual, wib(1, "00:00:00"), wib(1, "23:00:00"))
   expect Set.of(alarms.map(alarm => alarm.reminder)) == Set.of(usual)
   expect Set<Alarm>.of(alarms).size == 2
-  expect "{alarms[0]}".contains("Reminder \{ prayer: subuh, before: 0s")
+  expect "{alarms[0]}".contains("Reminder \{ prayer: subuh, before: 0s }")
 }
 
 test "reminders that an app saved with the first version still load" {
