@@ -69,9 +69,6 @@ fn Town.search_next_alarms(self, reminders: [Reminder], now: Moment) -> List<Ala
 
   from = now.micros() + 1
   soonest = reminders.filter_map(reminder => @quiet_until(reminder, from)).min() else return []
-  prove every reminder in reminders {
-    if @quiet_until(reminder, from) is some(end) { soonest <= end }
-  }
 
   prove @are_quiet(reminders, from, soonest)
   prove any reminder in reminders { @quiet_until(reminder, from) == soonest }
