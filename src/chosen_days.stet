@@ -1,11 +1,10 @@
 // The days on which a reminder rings. A `day` is a date's number, and may be outside the years 0 to
 // 9999, so that a reminder with no last date never runs out of days.
 
-import arrays
 import bytes { Bytes }
 import time { Date, DayNumber }
 
-// That of 9999-12-31.
+// The number of 9999-12-31, after which no day can be left out.
 const last_day = 2_932_896
 
 pub type Weekday = monday | tuesday | wednesday | thursday | friday | saturday | sunday
@@ -57,11 +56,14 @@ pub fn ChosenDays.new(
         and not except.has(date))
   }
 
+  var is_chosen = [false; 7]
+  for weekday in Weekday.all { is_chosen[Int(weekday)] = weekdays.has(weekday) }
+
   var left_out = except.map(date => date.day_number())
   left_out.sort()
   left_out.dedup()
   ChosenDays {
-    weekdays: arrays.map(Weekday.all, weekday => weekdays.has(weekday)),
+    weekdays: is_chosen,
     first: first?.day_number(),
     last: last?.day_number(),
     except: if left_out.is_empty() { none } else { Frozen.of(left_out) },
