@@ -1,8 +1,7 @@
 # Notes
 
 ## Open questions
-1. Should a missing date hold back a stored neighbor's alarm that a clean check has promised (rule 11)? Say isya is adjusted to 00:29, the timetable ends on 01-14, and a daily isya reminder is checked up to 01-14. The check lists nothing, but asking for that last alarm reports 01-15, whose span has begun by then. That's the present rule for missing dates, which the ticket keeps, so it stays. It takes a time that crosses midnight, and doesn't happen if the reminder's own first and last dates are the ones that were checked.
-2. Is it enough that today's apps build unchanged but for code that relies on a Reminder having just two plain fields? It has a third now, which can own a list of dates. So a pattern that lists its fields needs `..`, a Reminder or an Alarm isn't `Plain`, and one that's used after the place that it was matched in has changed needs `copy`. The compiler points to each. The only way around that is a second kind of reminder and of alarm, with calls of their own, and the ticket asks for one kind.
+1. What should a batch do when its limit falls among alarms that share a moment? The app asks again from its last alarm's moment, so any of them that were cut off would never ring, against rule 5. So a batch stops before that moment, short of its limit. If that's its very first moment, the call fails with `LimitTooSmall`, which gives the moment and how many alarms it has. The ticket names no such failure, but giving them all would break rule 12, and an empty batch would say that the reminders are over.
 
 ## Rules that must always hold
 1. Every time I read back is the exact minute that my authority published.
@@ -15,7 +14,9 @@
 8. A correction that's accepted reaches my town, whatever kinds of space, or invisible characters from README.md's list, are in its name.
 9. Names that differ in any other way than README.md allows are never taken for one town, and a town that isn't there is still reported.
 10. I'm told of a missing date that my reminder needs, and never of one that isn't among its days.
-11. If the check lists nothing, my reminder has an alarm for every one of its days between those dates.
+11. If the check lists nothing, my reminder has an alarm for every one of its days between those dates. Where my times cross midnight, asking for one can still report a missing neighboring date, outside those that were checked.
+12. A batch never has more alarms than my limit.
+13. Nearing the end of my timetable doesn't cost me the alarms before the missing date is needed, and I'm told which date that is.
 
 ## Other rules
 - A day has the eight times that Indonesian timetables print: imsak, subuh, terbit, dhuha, dzuhur, ashar, maghrib and isya. The five prayers are required. Imsak, terbit and dhuha may be left out on any day.
@@ -24,6 +25,10 @@
 - The date that counts is that of the schedule that the prayer is in, and not the one on which the alarm rings. An Islamic date is never worked out.
 - A reminder that's listed twice rings twice. One whose time isn't published on one of its days is skipped there, and only the check reports that.
 - The next alarms are empty when no reminder can ever ring again, for a stored date or a missing one. A reminder with no last date is never over, unless it has no weekdays.
+- A batch has the soonest alarms after its moment, in a window's order. It has all of a moment's alarms or none of them, and as many moments as fit its limit. Asking again from its last alarm loses and repeats nothing.
+- A batch stops where the next alarms would report something missing, and reports the same, unless it has reached its limit.
+- An empty batch that reports nothing means that no reminder can ever ring again, unless its limit is zero or less, which always gives one.
+- A batch costs as much as the alarms that there are, however large its limit is.
 - The check lists a reminder's days between two dates, both included, that aren't stored, and those that don't publish its time. It never fails.
 - At the very instant of a time, the next time is the one after it. Imsak, terbit and dhuha count as next times where they're published.
 - After the last stored isya, or before a gap, the countdown reports the following date as missing. It doesn't jump to a later one.

@@ -173,7 +173,7 @@ test "the check doesn't fail at the calendar's ends, for an absurd reminder or i
     == ReminderCheck { missing: [date], unpublished: [] }
 }
 
-// This is NOTES.md's first open question.
+// This is the exception in NOTES.md's rule 11.
 test "after a clean check, an alarm past midnight can still need the next of its days" {
   var town = jakarta()
   town.adjust(Adjustments { isya: 300 })
