@@ -27,9 +27,11 @@ pub type Reminder = town.Reminder
 pub type ChosenDays = chosen_days.ChosenDays
 pub type Weekday = chosen_days.Weekday
 pub type Alarm = town.Alarm
+pub type Batch = town.Batch
 pub type ReminderCheck = town.ReminderCheck
 
 pub type Missing = problems.Missing
+pub type LimitTooSmall = problems.LimitTooSmall
 pub type Refused = problems.Refused
 pub type Reason = problems.Reason
 pub type Damaged = problems.Damaged

@@ -20,6 +20,15 @@ Missing is Shown {
   }
 }
 
+// A batch's first moment has more alarms than its limit.
+pub data LimitTooSmall { at: Moment, count: Int }
+
+LimitTooSmall is Shown {
+  fn text(self) -> Text {
+    "{@count} alarms are due at {@at}, which is more than the limit"
+  }
+}
+
 // A change to a town was refused, and none of it was made.
 pub data Refused { town: Text, reason: Reason }
 

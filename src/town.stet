@@ -1,6 +1,6 @@
 // One town's timetable, by date.
 
-part terms, town_lemmas, upcoming, reminders, reminder_check, stretch, town_bytes
+part terms, town_lemmas, upcoming, reminders, batch, reminder_check, stretch, town_bytes
 
 import bytes { Bytes }
 import time { Date, DayNumber }
@@ -11,7 +11,7 @@ import ./edition { Edition }
 import ./lanes
 import ./order
 import ./packed { Adjusted, Days, Shifts }
-import ./problems { Missing, Refused }
+import ./problems { LimitTooSmall, Missing, Refused }
 import ./schedule { Adjustment, Adjustments, ClockTime, Minute, Prayer, Schedule, minutes_per_day }
 import ./survey { Survey }
 import ./wire

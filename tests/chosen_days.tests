@@ -1,40 +1,9 @@
 // Reminders that only ring on chosen days.
 
-import jadwal { Adjustments, Alarm, ChosenDays, Reminder, ReminderCheck, Schedule, Town }
+import jadwal { Adjustments, ChosenDays, Reminder, ReminderCheck, Schedule, Town }
 import time { Date }
-import ./helpers { clock, january, wib }
-
-fn day_of(day: Int) -> Schedule {
-  Schedule {
-    date: january(day),
-    imsak: clock("04:09"),
-    subuh: clock("04:19"),
-    terbit: clock("05:38"),
-    dhuha: clock("06:08"),
-    dzuhur: clock("12:00"),
-    ashar: clock("15:26"),
-    maghrib: clock("18:14"),
-    isya: clock("19:29"),
-  }
-}
-
-// From Friday 2027-01-01 to Thursday 2027-01-14.
-fn jakarta(missing: [Int] = [], without_imsak: [Int] = []) -> Town {
-  var schedules = List<Schedule>()
-  for day in 1..=14 {
-    if missing.has(day) { continue }
-    var schedule = day_of(day)
-    if without_imsak.has(day) { schedule.imsak = none }
-    schedules.push(schedule)
-  }
-
-  Town("Jakarta", :wib, schedules)
-}
-
-// When each alarm rings, and the date that it's for.
-fn rings(alarms: [Alarm]) -> List<(Moment, Date)> {
-  alarms.map(alarm => (alarm.at, alarm.event.date))
-}
+import ./fortnight { day_of, jakarta, rings }
+import ./helpers { january, wib }
 
 fn date_in_2027(month: Int, day: Int) -> Date {
   Date.of(2027, month, day) else panic("that's a date")

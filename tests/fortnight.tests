@@ -1,0 +1,37 @@
+// Two weeks in Jakarta, for the tests of chosen days and of batches.
+
+import jadwal { Alarm, Schedule, Town }
+import time { Date }
+import ./helpers { clock, january }
+
+pub fn day_of(day: Int) -> Schedule {
+  Schedule {
+    date: january(day),
+    imsak: clock("04:09"),
+    subuh: clock("04:19"),
+    terbit: clock("05:38"),
+    dhuha: clock("06:08"),
+    dzuhur: clock("12:00"),
+    ashar: clock("15:26"),
+    maghrib: clock("18:14"),
+    isya: clock("19:29"),
+  }
+}
+
+// From Friday 2027-01-01 to Thursday 2027-01-14.
+pub fn jakarta(missing: [Int] = [], without_imsak: [Int] = []) -> Town {
+  var schedules = List<Schedule>()
+  for day in 1..=14 {
+    if missing.has(day) { continue }
+    var schedule = day_of(day)
+    if without_imsak.has(day) { schedule.imsak = none }
+    schedules.push(schedule)
+  }
+
+  Town("Jakarta", :wib, schedules)
+}
+
+// When each alarm rings, and the date that it's for.
+pub fn rings(alarms: [Alarm]) -> List<(Moment, Date)> {
+  alarms.map(alarm => (alarm.at, alarm.event.date))
+}
