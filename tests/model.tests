@@ -2,8 +2,8 @@
 // wide days and times that cross midnight.
 
 import jadwal {
-  Adjustment, Adjustments, Alarm, ChosenDays, ClockTime, Prayer, Refused, Reminder, Schedule, Town,
-  Weekday, Zone,
+  Adjustment, Adjustments, Alarm, ChosenDays, ClockTime, LimitTooSmall, Missing, Prayer, Refused,
+  Reminder, Schedule, Town, Weekday, Zone,
 }
 import random
 import time { Date }
@@ -226,6 +226,88 @@ test "alarms on chosen days agree with the plain version" (seed: u32) {
     } else {
       expect town.next_alarms(reminders, from) fails :date(date) and needed.has(date)
     }
+  }
+}
+
+// Some of these are listed twice, so that their alarms share a moment.
+fn random_chosen_with_ties(edit rng: random.Rng, era: Era) -> List<Chosen> {
+  var chosen = List.filled_by(rng.below(5), _ => random_chosen(edit rng, era))
+  for _ in 0..rng.below(3) {
+    if rng.choice(chosen) is some(repeated) { chosen.push(copy repeated) }
+  }
+
+  chosen
+}
+
+test "batches agree with the plain version" (seed: u32) {
+  var rng = random.new(seed)
+  era = each(eras)
+  (town, plain) = random_towns(edit rng, era)
+  for _ in 0..5 {
+    chosen = random_chosen_with_ties(edit rng, era)
+    reminders = chosen.map(each => each.reminder)
+    all = chosen.flat_map(each => each.alarms(plain)).sorted_by(alarm => alarm.at)
+    after = random_moment(edit rng, era, all.map(alarm => alarm.at) + midnights(plain, era))
+    limit = [1, 2, 3, 1 + rng.below(20), 1_000_000_000][rng.below(5)]
+
+    // The alarms up to the first that needs a missing date, and those whose whole moment fits.
+    later = all.filter(alarm => alarm.at > after)
+    known = later.filter(alarm => {
+      chosen.all(each => each.first_missing(plain, after + 1us, alarm.at) is none)
+    })
+
+    fitting = known.filter(alarm => known.count(other => other.at <= alarm.at) <= limit)
+    if fitting.is_empty() and known.first() is some(first) {
+      expect town.batch(reminders, after, limit) fails LimitTooSmall { at, count }
+        and at == first.at
+        and count == known.count(alarm => alarm.at == first.at)
+      continue
+    }
+
+    batch = town.batch(reminders, after, limit)
+    expect batch.alarms == fitting
+
+    soonest = later.get(fitting.size)?.at else era.date(20).start_of_day()
+    needed = chosen.filter_map(each => each.first_missing(plain, after + 1us, soonest))
+    if fitting.size == limit or needed.is_empty() {
+      expect batch.missing is none
+    } else {
+      expect batch.missing is some(:date(date)) and needed.has(date)
+    }
+  }
+}
+
+test "an app that goes from batch to batch hears just what the next alarms give" (seed: u32) {
+  var rng = random.new(seed)
+  era = each(eras)
+  (town, plain) = random_towns(edit rng, era)
+  reminders = random_chosen_with_ties(edit rng, era).map(each => each.reminder)
+  start = random_moment(edit rng, era, midnights(plain, era))
+
+  var heard = List<Alarm>(), reported: Missing? = none
+  loop {
+    after = heard.last()?.at else start
+    batch = town.batch(reminders, after, 1 + rng.below(6)) catch crowd {
+      town.batch(reminders, after, crowd.count)
+    }
+
+    heard.extend(batch.alarms)
+    reported = batch.missing
+    if batch.alarms.is_empty() or reported is not none { break }
+  }
+
+  var now = start, done = 0
+  while done < heard.size {
+    next = town.next_alarms(reminders, now)
+    expect heard[done..].first_items(next.size) == next
+    now = next[0].at
+    done += next.size
+  }
+
+  if reported is some(missing) {
+    expect town.next_alarms(reminders, now) fails same and same == missing
+  } else {
+    expect town.next_alarms(reminders, now).is_empty()
   }
 }
 
