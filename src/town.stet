@@ -55,6 +55,9 @@ pub type Town {
 data Reach { first: Minute = 0, last: Minute = minutes_per_day - 1 }
   where first <= 0 and last >= minutes_per_day - 1
 
+// Returns how many minutes one date's reach shares with the next's.
+fn Reach.overlap(self) -> Int { Int(@last) - @first + 1 - minutes_per_day }
+
 spec fn Reach.covers(self, times: Adjusted) -> Bool {
   every index in 0..times.days.size() { @covers_day(times, index, 8) }
 }
