@@ -13,11 +13,26 @@ pub data Batch {
 // would lose the rest, so it stops before them if they don't all fit, or fails if they come first.
 pub fn Town.batch(self, reminders: [Reminder], after: Moment, limit: Int) -> Batch
     fails LimitTooSmall {
+  claim if succeeds {
+    result.alarms.size <= max(limit, 0)
+      and @is_batch(result.alarms, reminders, after.micros())
+      and @stops_rightly(result, reminders, after.micros(), limit)
+  }
+
+  claim if fails crowd {
+    crowd.count > limit > 0
+      and @come_next(crowd.count, crowd.at.micros(), reminders, after.micros())
+  }
+
   var alarms = List<Alarm>(), now = after
 
   // A reminder's search can be long, so its answer is kept until that instant has passed.
   var quiet = reminders.map(reminder => @quiet_until(reminder, after.micros() + 1))
   while alarms.size < limit {
+    invariant alarms.size <= max(limit, 0) and now.micros() == end_of(alarms, after.micros())
+    invariant now >= after and every alarm in alarms { alarm.at <= now }
+    invariant @is_batch(alarms, reminders, after.micros())
+    invariant @are_quiet_until(quiet, reminders, now.micros() + 1)
     decreases limit - alarms.size
 
     next = @next_alarms_given(quiet, reminders, now) catch missing {
@@ -30,6 +45,19 @@ pub fn Town.batch(self, reminders: [Reminder], after: Moment, limit: Int) -> Bat
       break
     }
 
+    prove every i in 0..quiet.size {
+      (quiet[i] is some(end) and end <= now.micros())
+        or @is_quiet_until(quiet[i], reminders[i], now.micros() + 1)
+    } by {
+      stays_quiet(
+        self,
+        quiet[i],
+        reminders[i],
+        end_of(alarms, after.micros()) + 1,
+        now.micros() + 1,
+      )
+    }
+
     alarms.append(next)
     @search_again(edit quiet, reminders, now)
   }
@@ -40,20 +68,47 @@ pub fn Town.batch(self, reminders: [Reminder], after: Moment, limit: Int) -> Bat
 // Returns what `next_alarms` does, given the instant that each reminder is quiet until.
 fn Town.next_alarms_given(self, quiet: [Int?], reminders: [Reminder], now: Moment) -> List<Alarm>
     fails Missing {
+  proved require @are_quiet_until(quiet, reminders, now.micros() + 1)
+  claim if succeeds { @are_next_alarms(result, reminders, now.micros()) }
+  claim if fails missing { @lacks_next_alarms(missing, reminders, now.micros()) }
+
   soonest = quiet.filter_map(end => end).min() else return []
+  spec from = now.micros() + 1
+  prove @are_quiet(reminders, from, soonest)
+  prove any i in 0..reminders.size { quiet[i] == soonest }
+
   var alarms = List<Alarm>()
   for position, reminder in reminders {
+    invariant if alarms.is_empty() { @are_quiet(reminders[..position], from, soonest + 1) }
+    invariant every earlier in 0..position { @has_dates_for(reminders[earlier], from, soonest + 1) }
+    invariant every alarm: Alarm {
+      alarms.count_of(alarm) == @times_due(alarm, reminders[..position], from, soonest + 1)
+    }
+
     // Where dates overlap, a reminder can need a missing one a little before its stored alarm.
     if quiet[position] is some(end) and end - @reach.overlap() * micros_per_minute <= soonest {
       alarms.append(@alarms_between([reminder], now.micros() + 1, soonest + 1))
     }
   }
 
+  prove every i in 0..alarms.size { alarms[i].at.micros() == soonest } by {
+    prove alarms.count_of(alarms[i]) > 0
+    prove @is_due(alarms[i], from, soonest + 1) and reminders.has(alarms[i].reminder)
+  }
+
+  prove @are_alarms(alarms, reminders, from, soonest + 1)
   alarms
 }
 
 // Moves on each reminder that has just rung.
 fn Town.search_again(self, edit quiet: [Int?], reminders: [Reminder], now: Moment) {
+  proved require quiet.size == reminders.size and every i in 0..quiet.size {
+    (quiet[i] is some(end) and end <= now.micros())
+      or @is_quiet_until(quiet[i], reminders[i], now.micros() + 1)
+  }
+
+  claim @are_quiet_until(quiet, reminders, now.micros() + 1)
+
   for position, reminder in reminders {
     if quiet[position] is some(end) and end <= now.micros() {
       quiet[position] = @quiet_until(reminder, now.micros() + 1)

@@ -160,6 +160,7 @@ fn Town.quiet_until(self, reminder: Reminder, from: Instant) -> Int? {
     end.abs() < 1 << 61
       and end >= from
       and @is_quiet(reminder, from, end)
+      and @has_dates_for(reminder, from, end - 60_000_000 * @reach.overlap())
       and not (@is_quiet(reminder, from, end + 1) and @has_dates_for(reminder, from, end + 1))
   }
 
@@ -185,6 +186,12 @@ fn Town.first_possible_minute(self, reminder: Reminder, start: Int) -> Int? {
         and @minute(day, reminder.prayer) is some(minute)
         and start <= 1440 * day + minute {
       result is some(found) and found <= 1440 * day + minute
+    }
+  }
+
+  claim every day: Int {
+    if reminder.has_day(day) and not @has(day) and start <= 1440 * day + @reach.last {
+      result is some(found) and found <= max(start, 1440 * day + @reach.first + @reach.overlap())
     }
   }
 

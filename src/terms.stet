@@ -248,6 +248,58 @@ spec fn Town.lacks_next_alarms(self, missing: Missing, reminders: [Reminder], no
   }
 }
 
+// The moment that an app asks again with, once it has been given these alarms.
+spec fn end_of(alarms: [Alarm], after: Int) -> Int {
+  if alarms.last() is some(last) { last.at.micros() } else { after }
+}
+
+// Whether these are all the alarms from just after `after` up to the moment of the last of them.
+spec fn Town.is_batch(self, alarms: [Alarm], reminders: [Reminder], after: Int) -> Bool {
+  @are_alarms(alarms, reminders, after + 1, end_of(alarms, after) + 1)
+}
+
+// Whether a batch is full and reports nothing, or else the next alarms need what it reports, or
+// there are none, or there are too many to add to those that it has.
+spec fn Town.stops_rightly(
+  self,
+  batch: Batch,
+  reminders: [Reminder],
+  after: Int,
+  limit: Int,
+) -> Bool {
+  (end, room) = (end_of(batch.alarms, after), limit - batch.alarms.size)
+  if room <= 0 { return batch.missing is none }
+  if batch.missing is some(missing) { return @lacks_next_alarms(missing, reminders, end) }
+  (every reminder in reminders { @is_finished(reminder, end + 1) })
+    or (not batch.alarms.is_empty()
+      and any next: List<Alarm> { next.size > room and @are_next_alarms(next, reminders, end) })
+}
+
+// Whether there are this many next alarms, and they're at this instant.
+spec fn Town.come_next(self, count: Int, at: Int, reminders: [Reminder], now: Int) -> Bool {
+  any next: List<Alarm> {
+    @are_next_alarms(next, reminders, now)
+      and next.size == count
+      and next.first() is some(first)
+      and first.at.micros() == at
+  }
+}
+
+spec fn Town.are_quiet_until(self, ends: [Int?], reminders: [Reminder], from: Int) -> Bool {
+  ends.size == reminders.size
+    and every i in 0..ends.size { @is_quiet_until(ends[i], reminders[i], from) }
+}
+
+// Whether a reminder has no alarm from `from` up to `end`, and then has one or needs a missing
+// date. It can only need one sooner by as much as two dates overlap. With no end, it's finished.
+spec fn Town.is_quiet_until(self, end: Int?, reminder: Reminder, from: Int) -> Bool {
+  until = end else return @is_finished(reminder, from)
+  from <= until < 1 << 61
+    and @is_quiet(reminder, from, until)
+    and @has_dates_for(reminder, from, until - 60_000_000 * @reach.overlap())
+    and not (@is_quiet(reminder, from, until + 1) and @has_dates_for(reminder, from, until + 1))
+}
+
 spec fn Town.are_quiet(self, reminders: [Reminder], from: Int, until: Int) -> Bool {
   every reminder in reminders { @is_quiet(reminder, from, until) }
 }

@@ -32,3 +32,19 @@ proof fn comes_once(town: Town, alarm: Alarm, from: Int) {
     }
   }
 }
+
+// What's known of a reminder still holds later on, up to the instant that it's quiet until.
+proof fn stays_quiet(town: Town, end: Int?, reminder: Reminder, from: Int, later: Int) {
+  require town.is_quiet_until(end, reminder, from)
+  require from <= later, town.has_dates_for(reminder, from, later)
+  claim (end is some(until) and until < later) or town.is_quiet_until(end, reminder, later)
+
+  until = end else return
+  if until >= later { windows_join(town, reminder, from, later, until + 1) }
+}
+
+proof fn windows_join(town: Town, reminder: Reminder, from: Int, edge: Int, until: Int) {
+  require from <= edge <= until
+  claim town.has_dates_for(reminder, from, until)
+    == (town.has_dates_for(reminder, from, edge) and town.has_dates_for(reminder, edge, until))
+}
