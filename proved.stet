@@ -174,6 +174,67 @@ pub fn windows_add_up(
   proof_only(first.count_of(alarm) + second.count_of(alarm) == whole.count_of(alarm))
 }
 
+// A batch never has more alarms than the phone can hold.
+pub fn batch_fits(town: Town, reminders: [Reminder], after: Moment, limit: Size) -> Bool {
+  claim if succeeds { result }
+
+  town.batch(reminders, after, limit).alarms.size <= limit
+}
+
+// An app that asks again from its last alarm doesn't lose one, even at that same moment. Whatever
+// is due by then, and only that, was in the batch.
+pub fn asking_again_loses_no_alarm(
+  town: Town,
+  reminders: [Reminder],
+  after: Moment,
+  limit: Int,
+  from: Moment,
+  until: Moment,
+  alarm: Alarm,
+) -> ProofOnly<Bool> {
+  require from <= after < alarm.at < until
+  claim if succeeds { result }
+
+  given = town.batch(reminders, after, limit).alarms
+  last = given.last()?.at else after
+  all = town.alarms(reminders, from, until)
+  proof_only(given.count_of(alarm) == if alarm.at <= last { all.count_of(alarm) } else { 0 })
+}
+
+// A batch with room left reports something exactly when the alarms after it can't be given.
+pub fn batch_stops_where_next_alarms_do(
+  town: Town,
+  reminders: [Reminder],
+  after: Moment,
+  limit: Int,
+) -> Bool {
+  claim if succeeds { result }
+
+  batch = town.batch(reminders, after, limit)
+  if batch.alarms.size >= limit { return batch.missing is none }
+  _ = town.next_alarms(reminders, batch.alarms.last()?.at else after) catch _ {
+    return batch.missing is not none
+  }
+
+  batch.missing is none
+}
+
+// An app that's given an empty batch, and told nothing, can stop asking.
+pub fn empty_batch_means_the_end(
+  town: Town,
+  reminders: [Reminder],
+  after: Moment,
+  limit: Int,
+) -> Bool {
+  require limit > 0
+  claim if succeeds { result }
+
+  batch = town.batch(reminders, after, limit)
+  if not batch.alarms.is_empty() or batch.missing is not none { return true }
+  next = town.next_alarms(reminders, after) catch _ { return false }
+  next.is_empty()
+}
+
 fn is_day_of(reminder: Reminder, date: Date) -> Bool {
   if reminder.days is some(days) { days.has(date) } else { true }
 }

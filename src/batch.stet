@@ -19,6 +19,13 @@ pub fn Town.batch(self, reminders: [Reminder], after: Moment, limit: Int) -> Bat
       and @stops_rightly(result, reminders, after.micros(), limit)
   }
 
+  // So short of its limit, it reports something exactly when the next alarms would.
+  claim if succeeds and result.missing is none and result.alarms.size < limit {
+    every missing: Missing {
+      not @lacks_next_alarms(missing, reminders, end_of(result.alarms, after.micros()))
+    }
+  }
+
   claim if fails crowd {
     crowd.count > limit > 0
       and @come_next(crowd.count, crowd.at.micros(), reminders, after.micros())
@@ -39,6 +46,7 @@ pub fn Town.batch(self, reminders: [Reminder], after: Moment, limit: Int) -> Bat
       return Batch { alarms, missing }
     }
 
+    proof nothing_is_lacking(self, next, reminders, now.micros())
     now = next.first()?.at else break
     if next.size > limit - alarms.size {
       if alarms.is_empty() { fail LimitTooSmall { at: now, count: next.size } }

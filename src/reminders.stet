@@ -59,6 +59,11 @@ pub fn Town.alarms(self, reminders: [Reminder], from: Moment, until: Moment) -> 
 pub fn Town.next_alarms(self, reminders: [Reminder], now: Moment) -> List<Alarm> fails Missing {
   claim if succeeds { @are_next_alarms(result, reminders, now.micros()) }
   claim if fails missing { @lacks_next_alarms(missing, reminders, now.micros()) }
+  claim if succeeds {
+    every missing: Missing { not @lacks_next_alarms(missing, reminders, now.micros()) }
+  } by {
+    nothing_is_lacking(self, result, reminders, now.micros())
+  }
 
   @next_alarms_in_stretch(reminders, now) else @search_next_alarms(reminders, now)
 }

@@ -48,3 +48,17 @@ proof fn windows_join(town: Town, reminder: Reminder, from: Int, edge: Int, unti
   claim town.has_dates_for(reminder, from, until)
     == (town.has_dates_for(reminder, from, edge) and town.has_dates_for(reminder, edge, until))
 }
+
+// If the next alarms can be given, there's nothing missing to report in their place.
+proof fn nothing_is_lacking(town: Town, next: [Alarm], reminders: [Reminder], now: Int) {
+  require town.are_next_alarms(next, reminders, now)
+  claim every missing: Missing { not town.lacks_next_alarms(missing, reminders, now) }
+
+  first = next.first() else return
+  prove next.count_of(first) > 0
+  prove town.is_due(first, now + 1, first.at.micros() + 1) and reminders.has(first.reminder)
+  prove not town.is_quiet(first.reminder, now + 1, first.at.micros() + 1)
+  prove every soonest: Int {
+    if town.are_quiet(reminders, now + 1, soonest) { soonest <= first.at.micros() }
+  }
+}
