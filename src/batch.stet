@@ -39,6 +39,8 @@ pub fn Town.batch(self, reminders: [Reminder], after: Moment, limit: Int) -> Bat
     invariant alarms.size <= max(limit, 0) and now.micros() == end_of(alarms, after.micros())
     invariant now >= after and every alarm in alarms { alarm.at <= now }
     invariant @is_batch(alarms, reminders, after.micros())
+
+    // What's kept of each reminder's search is never stale.
     invariant @are_quiet_until(quiet, reminders, now.micros() + 1)
     decreases limit - alarms.size
 
@@ -99,12 +101,7 @@ fn Town.next_alarms_given(self, quiet: [Int?], reminders: [Reminder], now: Momen
     }
   }
 
-  prove every i in 0..alarms.size { alarms[i].at.micros() == soonest } by {
-    prove alarms.count_of(alarms[i]) > 0
-    prove @is_due(alarms[i], from, soonest + 1) and reminders.has(alarms[i].reminder)
-  }
-
-  prove @are_alarms(alarms, reminders, from, soonest + 1)
+  proof share_a_moment(self, alarms, reminders, from, soonest)
   alarms
 }
 

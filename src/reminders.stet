@@ -77,7 +77,9 @@ fn Town.search_next_alarms(self, reminders: [Reminder], now: Moment) -> List<Ala
 
   prove @are_quiet(reminders, from, soonest)
   prove any reminder in reminders { @quiet_until(reminder, from) == soonest }
-  @alarms_between(reminders, from, soonest + 1)
+  alarms = @alarms_between(reminders, from, soonest + 1)
+  proof share_a_moment(self, alarms, reminders, from, soonest)
+  alarms
 }
 
 // Wide enough for any Moment that's been moved by any Duration.

@@ -33,20 +33,21 @@ proof fn comes_once(town: Town, alarm: Alarm, from: Int) {
   }
 }
 
+// If nothing rings before a window's last instant, all of its alarms are at that instant.
+proof fn share_a_moment(town: Town, alarms: [Alarm], reminders: [Reminder], from: Int, last: Int) {
+  require town.are_alarms(alarms, reminders, from, last + 1), town.are_quiet(reminders, from, last)
+  claim every i in 0..alarms.size { alarms[i].at.micros() == last } by {
+    // An alarm that's in the list is due, for a reminder that was quiet until then.
+    prove alarms.count_of(alarms[i]) > 0
+    prove town.is_due(alarms[i], from, last + 1) and reminders.has(alarms[i].reminder)
+  }
+}
+
 // What's known of a reminder still holds later on, up to the instant that it's quiet until.
 proof fn stays_quiet(town: Town, end: Int?, reminder: Reminder, from: Int, later: Int) {
   require town.is_quiet_until(end, reminder, from)
   require from <= later, town.has_dates_for(reminder, from, later)
   claim (end is some(until) and until < later) or town.is_quiet_until(end, reminder, later)
-
-  until = end else return
-  if until >= later { windows_join(town, reminder, from, later, until + 1) }
-}
-
-proof fn windows_join(town: Town, reminder: Reminder, from: Int, edge: Int, until: Int) {
-  require from <= edge <= until
-  claim town.has_dates_for(reminder, from, until)
-    == (town.has_dates_for(reminder, from, edge) and town.has_dates_for(reminder, edge, until))
 }
 
 // If the next alarms can be given, there's nothing missing to report in their place.
@@ -56,9 +57,4 @@ proof fn nothing_is_lacking(town: Town, next: [Alarm], reminders: [Reminder], no
 
   first = next.first() else return
   prove next.count_of(first) > 0
-  prove town.is_due(first, now + 1, first.at.micros() + 1) and reminders.has(first.reminder)
-  prove not town.is_quiet(first.reminder, now + 1, first.at.micros() + 1)
-  prove every soonest: Int {
-    if town.are_quiet(reminders, now + 1, soonest) { soonest <= first.at.micros() }
-  }
 }
