@@ -1,6 +1,6 @@
-// Two weeks in Jakarta, for the tests of chosen days and of batches.
+// Two weeks in Jakarta, which many tests start from.
 
-import jadwal { Alarm, Schedule, Town }
+import jadwal { Alarm, Schedule, Timetable, Town }
 import time { Date }
 import ./helpers { clock, january }
 
@@ -29,6 +29,13 @@ pub fn jakarta(missing: [Int] = [], without_imsak: [Int] = []) -> Town {
   }
 
   Town("Jakarta", :wib, schedules)
+}
+
+// A timetable that has just this town's published times.
+pub fn stored(town: Town) -> Timetable {
+  var timetable = Timetable()
+  timetable.add(town.name, town.zone, town.dates().map(date => town.published(date)))
+  timetable
 }
 
 // When each alarm rings, and the date that it's for.
