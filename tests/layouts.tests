@@ -12,7 +12,7 @@ fn pick<T: Copy>(edit rng: random.Rng, choices: [T]) -> T { choices[rng.below(ch
 data Column { heading: Text, cells: List<Text> }
 
 // One town's days, and the columns that say so.
-data Sheet { town: Text, days: List<Schedule>, columns: List<Column> }
+data Sheet { town: Text, days: List<Schedule>, columns: List<Column>, separator: csv.Separator }
 
 // It has just the eleven columns, in any order.
 fn random_sheet(edit rng: random.Rng) -> Sheet {
@@ -35,20 +35,20 @@ fn random_sheet(edit rng: random.Rng) -> Sheet {
   }
 
   rng.shuffle(edit columns)
-  Sheet { town, days, columns }
+  separator = pick<csv.Separator>(edit rng, [',', ';', '\t', '|'])
+  Sheet { town, days, columns, separator }
+}
+
+// Row 0 is the heading.
+fn Sheet.row(self, number: Int) -> List<Text> {
+  @columns.map(each => if number == 0 { each.heading } else { each.cells[number - 1] })
 }
 
 // Returns the heading and then each row, with their endings.
 fn Sheet.lines(self, edit rng: random.Rng) -> List<Text> {
-  separator = pick<csv.Separator>(edit rng, [',', ';', '\t', '|'])
-  var writer = csv.Writer.for_programs(separator, pick(edit rng, [csv.LineEnding.lf, :crlf]))
+  var writer = csv.Writer.for_programs(@separator, pick(edit rng, [csv.LineEnding.lf, :crlf]))
   List.filled_by(1 + @days.size, line => {
-    writer.write_row(@columns.map(each => if line == 0 {
-      each.heading
-    } else {
-      each.cells[line - 1]
-    }))
-
+    writer.write_row(@row(line))
     writer.take_text()
   })
 }
@@ -92,7 +92,8 @@ test "a sheet that lacks any of them is refused, however few rows it has" (seed:
 // Any mix of the characters that mean something in CSV.
 fn random_note(edit rng: random.Rng) -> Text {
   pieces: List<Text> = ["a", "7", " ", ", ", ";", "\t", "|", "\"", "\n", "\r\n"]
-  List.filled_by(pick(edit rng, [0, 2, 40]), _ => pick(edit rng, pieces)).join("")
+  size = if rng.below(20) == 0 { 100 } else { pick(edit rng, [0, 2, 40]) }
+  List.filled_by(size, _ => pick(edit rng, pieces)).join("")
 }
 
 // There are few headings, so that they're often the same.
@@ -114,11 +115,29 @@ fn Sheet.add_others(edit self, edit rng: random.Rng) {
   }
 }
 
-test "other columns change nothing" (seed: u32) {
+// The first row with a cell that has a line break and ten or more separators.
+fn Sheet.first_joined_row(self) -> Size? {
+  List.filled_by(1 + @days.size, number => @row(number)).find_where(row => row.any(cell => {
+    cell.bytes.any(byte => byte is '\n' | '\r') and cell.split(@separator).count() > 10
+  }))
+}
+
+fn expect_is_joined(sheet: Sheet, row: Size, edit rng: random.Rng) {
+  lines = sheet.lines(edit rng)
+  line = 1 + lines[..row].join("").count("\n")
+  var timetable = Timetable()
+  expect timetable.add_csv(lines.join("")) fails csv.RecordError(refusal)
+    and refusal.text() == "a quote may have joined rows, on line {line}"
+}
+
+test "other columns change nothing, unless a cell could be joined rows" (seed: u32) {
   var rng = random.new(seed)
   var sheet = random_sheet(edit rng)
   sheet.add_others(edit rng)
-  expect_is_imported(sheet, edit rng)
+  match sheet.first_joined_row() {
+    some(row) => expect_is_joined(sheet, row, edit rng)
+    none => expect_is_imported(sheet, edit rng)
+  }
 }
 
 test "a sheet with two of any of the eleven is refused" (seed: u32) {
@@ -131,6 +150,7 @@ test "a sheet with two of any of the eleven is refused" (seed: u32) {
   })
 
   sheet.add_others(edit rng)
+  if sheet.first_joined_row() == 0 { return expect_is_joined(sheet, 0, edit rng) }
 
   var timetable = Timetable()
   text = sheet.lines(edit rng).join("")

@@ -2,6 +2,7 @@
 
 import csv
 import jadwal { ClockTime, Prayer, Timetable }
+import random
 import ./fortnight { day_of, jakarta, stored }
 import ./helpers { clock, january }
 
@@ -99,4 +100,34 @@ test "a lone quote or a row of the wrong length is still refused for that" {
   var sheet = noted_sheet(), timetable = Timetable()
   sheet.rows[2][3] = note
   expect timetable.add_csv(sheet.text()) fails csv.ParseError { kind, .. } and kind == fault
+}
+
+// This doesn't go by the rule about cells. It only asks that what's imported is what was typed.
+test "stray quotes anywhere never cost a row, or give a date another's times" (seed: u32) {
+  var rng = random.new(seed)
+  for _ in 0..20 {
+    note_column = rng.below(12)
+    var sheet = noted_sheet(note_column)
+
+    // Quotes that are under each other are the likeliest to leave a row of the right length.
+    for _ in 0..1 + rng.below(2) {
+      column = [note_column, rng.below(12)][rng.below(2)]
+      for _ in 0..1 + rng.below(3) {
+        edit cell = sheet.rows[rng.below(5)][column]
+        if column == note_column and rng.below(2) == 0 { cell.clear() }
+        cell.insert([0, cell.size][rng.below(2)], "\"")
+      }
+    }
+
+    var timetable = Timetable()
+    separator = Char([u8(','), ';', '\t', '|'][rng.below(4)])
+    ending = if rng.below(2) == 0 { "\n" } else { "\r\n" }
+    timetable.add_csv(sheet.text("{separator}", ending)) catch _ { continue }
+
+    expect timetable.town_names() == ["Jakarta"]
+    for day in 1..=4 {
+      schedule = timetable.town("Jakarta").published(january(day))
+      expect Prayer.all.filter_map(prayer => schedule.get(prayer)?.text()) == times_on(day)
+    }
+  }
 }
