@@ -2,6 +2,9 @@
 
 ## Open questions
 1. What should a batch do when its limit falls among alarms that share a moment? The app asks again from its last alarm's moment, so any of them that were cut off would never ring, against rule 5. So a batch stops before that moment, short of its limit. If that's its very first moment, the call fails with `LimitTooSmall`, which gives the moment and how many alarms it has. The ticket names no such failure, but giving them all would break rule 12, and an empty batch would say that the reminders are over.
+2. Should more sheets be refused, for rule 14? The ticket refuses just a cell with a line break and ten separators, and has every other quoted cell read as before, so the package does that. Two kinds of sheet still have rows joined silently, since each is also a valid sheet with short notes. Refusing any cell with a line break and one separator would stop both, and some honest notes too.
+   - A row stops at its ditto mark, as in `Jakarta,WIB,2027-01-02,"`, and the next has a ditto mark and its times. The joined cell has three separators, and 01-02 gets the times of 01-03.
+   - Four or more stray quotes split the joined text into two cells, so that the one with the line break has fewer than ten. That takes two columns that accept any text, such as two notes side by side.
 
 ## Rules that must always hold
 1. Every time I read back is the exact minute that my authority published.
@@ -17,6 +20,7 @@
 11. If the check lists nothing, my reminder has an alarm for every one of its days between those dates. Where my times cross midnight, asking for one can still report a missing neighboring date, outside those that were checked.
 12. A batch never has more alarms than my limit.
 13. Nearing the end of my timetable doesn't cost me the alarms before the missing date is needed, and I'm told which date that is.
+14. Stray quotes never silently cost me a row, or give a date another row's times. The open question has the two cases that get past this.
 
 ## Other rules
 - A day has the eight times that Indonesian timetables print: imsak, subuh, terbit, dhuha, dzuhur, ashar, maghrib and isya. The five prayers are required. Imsak, terbit and dhuha may be left out on any day.
@@ -41,6 +45,7 @@
 - Case in a name is ignored by Unicode's full folding, so ß matches ss, and the ligature ﬁ matches fi.
 - Only a sheet refuses a blank name. `add` and saved bytes may have one, and all blank names are one town.
 - An authority's timetable comes as records, or as CSV with the columns that README.md gives. A sheet needn't end with a line break.
+- In the limit on a cell's separators, a line break is an LF or a CR, even a lone one.
 - One import may repeat a date only with the same times. A later import replaces that date, and keeps the town's other dates and its adjustments.
 - A later import is refused if the town's adjustments would put it out of order, or if it has another zone. Change the adjustments, or remove the town, first.
 - A sheet with a heading and no rows adds nothing, and isn't an error. A text without that heading is refused, even if it's empty. So is a sheet with two of any of its eleven columns. Other columns may share a heading.

@@ -20,6 +20,7 @@ fn Heading.read(text: Str) -> Heading {
   separator = separator_of(text)
   var reader = csv.reader(text, separator)
   _ = reader.next()
+  refuse_if_joined(reader, separator)
   names = reader.row.map(cell => name_of(cell))
   for column in column_names {
     count = names.count(name => name == column)
@@ -51,6 +52,9 @@ fn separator_of(text: Str) -> csv.Separator {
     _ = reader.next() catch _ { continue }
     found = column_names.count(column => reader.row.any(cell => name_of(cell) == column))
     if found > most { (best, most) = (separator, found) }
+
+    // A quote may have swallowed every name, which leaves only the joined cell to go by.
+    if most == 0 and may_be_joined(reader.row, separator) { best = separator }
   }
 
   best

@@ -1,6 +1,6 @@
 // Reads an authority's timetable from CSV, with a row for each town and date.
 
-part heading, scan, pattern
+part heading, joined_rows, scan, pattern
 
 import csv
 import masks
@@ -39,7 +39,18 @@ pub fn read_listings(text: Str) -> List<Listing> {
   plain_text = heading.text() + heading.rest
   var reader = csv.named_reader(plain_text, heading.separator)
   var listings = List<Listing>(), positions = Map<NameKey, Size>()
-  while reader.next() {
+  loop {
+    has_row = reader.next() catch problem {
+      // Quotes in two different columns join rows into one of the wrong length.
+      if problem.kind is :wrong_cell_count {
+        refuse_if_joined_by(problem.line, plain_text, heading.separator)
+      }
+
+      fail problem
+    }
+
+    if not has_row { break }
+    refuse_if_joined(reader, heading.separator)
     if reader.row.all(cell => cell.is_blank()) { continue }
     Row { town, zone, date, imsak, subuh, terbit, dhuha, dzuhur, ashar, maghrib, isya } =
       reader.decode<Row>(csv.RecordOptions { trim_cells: true })

@@ -55,6 +55,13 @@ test "a correction doesn't silently skip the rows between two quotes" {
   expect_joined_at(3, stored(jakarta()), sheet.text())
 }
 
+test "quotes in two different columns are refused in the same way" {
+  var sheet = noted_sheet()
+  sheet.rows[2][3] = "\""
+  sheet.rows[3][each(2, 5)] += "\""
+  expect_joined_at(3, Timetable(), sheet.text())
+}
+
 test "a quote in the heading doesn't swallow the first row" {
   column = each(11, 3, 0)
   var sheet = noted_sheet(column)
