@@ -3,7 +3,8 @@
 // proofs.
 
 import time { Date }
-import ./jadwal { Alarm, Event, Prayer, Reminder, Schedule, Timetable, Town, Zone }
+import ./jadwal { Alarm, Event, Missing, Prayer, Reminder, Schedule, Timetable, Town, Zone }
+import ./src/town as lemmas
 
 // A day that was added reads back whole, whether its town is new or is being corrected.
 pub fn added_day_reads_back(
@@ -122,6 +123,37 @@ pub fn is_told_of_no_other_day(town: Town, reminders: [Reminder], from: Moment, 
   _ = town.next_alarms(reminders, from)
 }
 
+// The order of the reminders never changes what a window reports.
+pub fn window_reports_alike_in_any_order(
+  town: Town,
+  reminders: [Reminder],
+  reordered: [Reminder],
+  from: Moment,
+  until: Moment,
+) -> Bool {
+  proved require have_same_items(reminders, reordered)
+  claim result
+
+  report_of(() => town.alarms(reminders, from, until))
+    == report_of(() => town.alarms(reordered, from, until))
+}
+
+// Nor which date the next alarms name.
+pub fn next_alarms_report_alike_in_any_order(
+  town: Town,
+  reminders: [Reminder],
+  reordered: [Reminder],
+  now: Moment,
+) -> Bool {
+  proved require have_same_items(reminders, reordered)
+  claim result
+
+  proof lemmas.need_one_date(town, reminders, reordered, now.micros())
+  one = report_of(() => town.next_alarms(reminders, now)) else return true
+  other = report_of(() => town.next_alarms(reordered, now)) else return true
+  one == other
+}
+
 // If the check lists nothing, each of the reminder's days has a time, and its alarm is in the
 // window that it falls in.
 pub fn clean_check_means_an_alarm(
@@ -201,7 +233,7 @@ pub fn asking_again_loses_no_alarm(
   proof_only(given.count_of(alarm) == if alarm.at <= last { all.count_of(alarm) } else { 0 })
 }
 
-// A batch with room left reports something exactly when the alarms after it can't be given.
+// A batch with room left reports just what the alarms after it would, if anything.
 pub fn batch_stops_where_next_alarms_do(
   town: Town,
   reminders: [Reminder],
@@ -212,11 +244,7 @@ pub fn batch_stops_where_next_alarms_do(
 
   batch = town.batch(reminders, after, limit)
   if batch.alarms.size >= limit { return batch.missing is none }
-  _ = town.next_alarms(reminders, batch.alarms.last()?.at else after) catch _ {
-    return batch.missing is not none
-  }
-
-  batch.missing is none
+  batch.missing == report_of(() => town.next_alarms(reminders, batch.alarms.last()?.at else after))
 }
 
 // An app that's given an empty batch, and told nothing, can stop asking.
@@ -233,6 +261,15 @@ pub fn empty_batch_means_the_end(
   if not batch.alarms.is_empty() or batch.missing is not none { return true }
   next = town.next_alarms(reminders, after) catch _ { return false }
   next.is_empty()
+}
+
+fn report_of(ask: fn() -> List<Alarm> fails Missing) -> Missing? {
+  _ = ask() catch missing { return missing }
+  none
+}
+
+spec fn have_same_items(a: [Reminder], b: [Reminder]) -> Bool {
+  (every reminder in a { b.has(reminder) }) and every reminder in b { a.has(reminder) }
 }
 
 fn is_day_of(reminder: Reminder, date: Date) -> Bool {

@@ -26,6 +26,10 @@ pub fn Town.batch(self, reminders: [Reminder], after: Moment, limit: Int) -> Bat
     }
   }
 
+  claim if succeeds and result.missing is some(missing) {
+    @is_needed_soonest(missing, reminders, end_of(result.alarms, after.micros()))
+  }
+
   claim if fails crowd {
     crowd.count > limit > 0
       and @come_next(crowd.count, crowd.at.micros(), reminders, after.micros())
@@ -81,6 +85,7 @@ fn Town.next_alarms_given(self, quiet: [Int?], reminders: [Reminder], now: Momen
   proved require @are_quiet_until(quiet, reminders, now.micros() + 1)
   claim if succeeds { @are_next_alarms(result, reminders, now.micros()) }
   claim if fails missing { @lacks_next_alarms(missing, reminders, now.micros()) }
+  claim if fails missing { @is_needed_soonest(missing, reminders, now.micros()) }
 
   soonest = quiet.filter_map(end => end).min() else return []
   spec from = now.micros() + 1

@@ -48,6 +48,7 @@ pub fn Town.alarms(self, reminders: [Reminder], from: Moment, until: Moment) -> 
 
   claim if fails missing {
     @lacks_alarms(missing, reminders, from.micros(), until.micros())
+      and @is_earliest(missing, reminders, from.micros(), until.micros())
   }
 
   @alarms_between(reminders, from.micros(), until.micros())
@@ -59,6 +60,7 @@ pub fn Town.alarms(self, reminders: [Reminder], from: Moment, until: Moment) -> 
 pub fn Town.next_alarms(self, reminders: [Reminder], now: Moment) -> List<Alarm> fails Missing {
   claim if succeeds { @are_next_alarms(result, reminders, now.micros()) }
   claim if fails missing { @lacks_next_alarms(missing, reminders, now.micros()) }
+  claim if fails missing { @is_needed_soonest(missing, reminders, now.micros()) }
   claim if succeeds {
     every missing: Missing { not @lacks_next_alarms(missing, reminders, now.micros()) }
   } by {
@@ -71,12 +73,14 @@ pub fn Town.next_alarms(self, reminders: [Reminder], now: Moment) -> List<Alarm>
 fn Town.search_next_alarms(self, reminders: [Reminder], now: Moment) -> List<Alarm> fails Missing {
   claim if succeeds { @are_next_alarms(result, reminders, now.micros()) }
   claim if fails missing { @lacks_next_alarms(missing, reminders, now.micros()) }
+  claim if fails missing { @is_needed_soonest(missing, reminders, now.micros()) }
 
   from = now.micros() + 1
   soonest = reminders.filter_map(reminder => @quiet_until(reminder, from)).min() else return []
 
   prove @are_quiet(reminders, from, soonest)
   prove any reminder in reminders { @quiet_until(reminder, from) == soonest }
+  prove @is_first_stop(soonest, reminders, from)
   alarms = @alarms_between(reminders, from, soonest + 1)
   proof share_a_moment(self, alarms, reminders, from, soonest)
   alarms
@@ -95,6 +99,8 @@ fn Town.alarms_between(self, reminders: [Reminder], from: Instant, until: Instan
         and not (is_moment(from) and is_moment(until - 1))
         and not @are_quiet(reminders, from, until))
   }
+
+  claim if fails missing { @is_earliest(missing, reminders, from, until) }
 
   var alarms = List<Alarm>()
   for done, reminder in reminders {
@@ -171,6 +177,10 @@ fn Town.quiet_until(self, reminder: Reminder, from: Instant) -> Int? {
       and not (@is_quiet(reminder, from, end + 1) and @has_dates_for(reminder, from, end + 1))
   }
 
+  claim if result is some(end) {
+    @has_no_stop(reminder, from, end) and @stops_at(reminder, end)
+  }
+
   start = @first_minute_from(from + reminder.before.micros())
   found = try @first_possible_minute(reminder, start)
   spec quiet = @midnight(0) + 60_000_000 * found - reminder.before.micros()
@@ -202,13 +212,34 @@ fn Town.first_possible_minute(self, reminder: Reminder, start: Int) -> Int? {
     }
   }
 
+  // It only goes past the start of a missing date for an earlier date's time.
+  claim every day: Int {
+    if reminder.has_day(day)
+        and not @has(day)
+        and start <= 1440 * day + @reach.last
+        and result is some(found)
+        and found > max(start, 1440 * day + @reach.first) {
+      any earlier: Int {
+        earlier < day
+          and reminder.has_day(earlier)
+          and @minute(earlier, reminder.prayer) == found - 1440 * earlier
+      }
+    }
+  }
+
   claim if result is some(found) {
     any day: Int {
       reminder.has_day(day)
         and if @has(day) {
           @minute(day, reminder.prayer) == found - 1440 * day
         } else {
-          @reach.first <= found - 1440 * day <= @reach.last
+          @reach.first <= found - 1440 * day <= @reach.last and every earlier: Int {
+            if earlier < day
+                and reminder.has_day(earlier)
+                and @minute(earlier, reminder.prayer) is some(minute) {
+              1440 * earlier + minute < start
+            }
+          }
         }
     }
   } else {

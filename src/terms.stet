@@ -197,6 +197,32 @@ spec fn Town.lacks_alarms(
   }
 }
 
+// Whether no earlier missing date could have an alarm in the window. If none could at all, the only
+// thing to report is an alarm that's too far off to be a Moment.
+spec fn Town.is_earliest(
+  self,
+  missing: Missing,
+  reminders: [Reminder],
+  from: Int,
+  until: Int,
+) -> Bool {
+  (any day: Int {
+    reports(missing, day) and @lacks_first(day, reminders, from, until)
+  })
+    or (missing == :outside_calendar
+      and every day: Int { not @lacks_day(day, reminders, from, until) })
+}
+
+spec fn Town.lacks_first(self, day: Int, reminders: [Reminder], from: Int, until: Int) -> Bool {
+  @lacks_day(day, reminders, from, until) and every other: Int {
+    if @lacks_day(other, reminders, from, until) { day <= other }
+  }
+}
+
+spec fn Town.lacks_day(self, day: Int, reminders: [Reminder], from: Int, until: Int) -> Bool {
+  not @has(day) and any reminder in reminders { @could_ring(day, reminder, from, until) }
+}
+
 // Whether this is one of a reminder's days, and a time anywhere in its reach would have its alarm
 // in the window.
 spec fn Town.could_ring(self, day: Int, reminder: Reminder, from: Int, until: Int) -> Bool {
@@ -245,6 +271,45 @@ spec fn Town.lacks_next_alarms(self, missing: Missing, reminders: [Reminder], no
         or (missing == :outside_calendar
           and not is_moment(soonest)
           and not @are_quiet(reminders, now + 1, soonest + 1)))
+  }
+}
+
+// Whether this is the earliest date that's missing for the window which ends as soon as any
+// reminder rings or needs a missing date.
+spec fn Town.is_needed_soonest(self, missing: Missing, reminders: [Reminder], now: Int) -> Bool {
+  any soonest: Int {
+    @is_first_stop(soonest, reminders, now + 1)
+      and @is_earliest(missing, reminders, now + 1, soonest + 1)
+  }
+}
+
+spec fn Town.is_first_stop(self, stop: Int, reminders: [Reminder], from: Int) -> Bool {
+  from <= stop
+    and (any reminder in reminders { @stops_at(reminder, stop) })
+    and every reminder in reminders { @has_no_stop(reminder, from, stop) }
+}
+
+spec fn Town.has_no_stop(self, reminder: Reminder, from: Int, until: Int) -> Bool {
+  every instant: Int {
+    if from <= instant < until { not @stops_at(reminder, instant) }
+  }
+}
+
+// Whether a reminder rings at this instant, or could for a missing date, with no alarm still to
+// come for an earlier one.
+spec fn Town.stops_at(self, reminder: Reminder, instant: Int) -> Bool {
+  not @is_quiet(reminder, instant, instant + 1) or any day: Int {
+    not @has(day)
+      and @could_ring(day, reminder, instant, instant + 1)
+      and @has_rung_before(day, reminder, instant)
+  }
+}
+
+spec fn Town.has_rung_before(self, end: Int, reminder: Reminder, instant: Int) -> Bool {
+  every day: Int {
+    if day < end and reminder.has_day(day) and @instant(day, reminder.prayer) is some(at) {
+      at - reminder.before.micros() <= instant
+    }
   }
 }
 
@@ -298,6 +363,8 @@ spec fn Town.is_quiet_until(self, end: Int?, reminder: Reminder, from: Int) -> B
     and @is_quiet(reminder, from, until)
     and @has_dates_for(reminder, from, until - 60_000_000 * @reach.overlap())
     and not (@is_quiet(reminder, from, until + 1) and @has_dates_for(reminder, from, until + 1))
+    and @has_no_stop(reminder, from, until)
+    and @stops_at(reminder, until)
 }
 
 spec fn Town.are_quiet(self, reminders: [Reminder], from: Int, until: Int) -> Bool {

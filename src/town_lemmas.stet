@@ -58,3 +58,26 @@ proof fn nothing_is_lacking(town: Town, next: [Alarm], reminders: [Reminder], no
   first = next.first() else return
   prove next.count_of(first) > 0
 }
+
+// Lists with the same reminders stop at the same instant, and so need the same date soonest.
+pub proof fn need_one_date(town: Town, reminders: [Reminder], reordered: [Reminder], now: Int) {
+  require every reminder in reminders { reordered.has(reminder) }
+  require every reminder in reordered { reminders.has(reminder) }
+  claim every one: Missing {
+    every other: Missing {
+      if town.is_needed_soonest(one, reminders, now)
+          and town.is_needed_soonest(other, reordered, now) {
+        one == other
+      }
+    }
+  }
+
+  prove every stop: Int {
+    every other: Int {
+      if town.is_first_stop(stop, reminders, now + 1)
+          and town.is_first_stop(other, reordered, now + 1) {
+        stop == other
+      }
+    }
+  }
+}

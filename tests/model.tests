@@ -149,7 +149,7 @@ test "alarms agree with the plain version" (seed: u32) {
     if missing.is_empty() {
       expect town.alarms(reminders, from, until) == all.filter(alarm => from <= alarm.at < until)
     } else {
-      expect town.alarms(reminders, from, until) fails :date(date) and missing.has(date)
+      expect town.alarms(reminders, from, until) fails :date(date) and date == missing.min()
     }
 
     soonest = all.first_where(alarm => alarm.at > from)?.at else (from + 360h)
@@ -157,7 +157,9 @@ test "alarms agree with the plain version" (seed: u32) {
     if needed.is_empty() {
       expect town.next_alarms(reminders, from) == all.filter(alarm => alarm.at == soonest)
     } else {
-      expect town.next_alarms(reminders, from) fails :date(date) and needed.has(date)
+      expect town.next_alarms(reminders, from) fails :date(date)
+        and needed.has(date)
+        and date == needed_soonest(plain, reminders.map(daily), from)
     }
   }
 }
@@ -169,10 +171,16 @@ fn missing_for(plain: PlainTown, reminders: [Reminder], first: Moment, last: Mom
 // A reminder, and its days as the plain version has them.
 data Chosen { reminder: Reminder, days: PlainDays }
 
+fn every_day() -> PlainDays {
+  PlainDays { weekdays: Weekday.all, first: none, last: none, except: [] }
+}
+
+fn daily(reminder: Reminder) -> Chosen { Chosen { reminder, days: every_day() } }
+
 fn random_chosen(edit rng: random.Rng, era: Era) -> Chosen {
   prayer = Prayer.all[rng.below(8)]
   before = [0s, 10m, 90s, -15m, 6h, -6h, 30h][rng.below(7)]
-  var days = PlainDays { weekdays: Weekday.all, first: none, last: none, except: [] }
+  var days = every_day()
   if rng.below(5) == 0 {
     return Chosen { reminder: Reminder { prayer, before }, days }
   }
@@ -200,6 +208,22 @@ fn Chosen.first_missing(self, plain: PlainTown, first: Moment, last: Moment) -> 
   missing_for(plain, [@reminder], first, last).filter(date => @days.has(date)).min()
 }
 
+// When it next rings, or could for a missing date that comes before that alarm's.
+fn Chosen.next_stop(self, plain: PlainTown, now: Moment) -> Moment? {
+  next = @alarms(plain).first_where(alarm => alarm.at > now)
+  missing = @first_missing(plain, now + 1us, now + 24h * 30) else return next?.at
+  if next is some(alarm) and alarm.event.date < missing { return alarm.at }
+
+  lead = @reminder.before
+  max((now + 1us + lead).round_up(1m), plain.start_of(missing)) - lead
+}
+
+// The earliest of the dates that the reminders need, by the time that one of them stops.
+fn needed_soonest(plain: PlainTown, chosen: [Chosen], now: Moment) -> Date? {
+  soonest = try chosen.filter_map(each => each.next_stop(plain, now)).min()
+  chosen.filter_map(each => each.first_missing(plain, now + 1us, soonest)).min()
+}
+
 test "alarms on chosen days agree with the plain version" (seed: u32) {
   var rng = random.new(seed)
   era = each(eras)
@@ -215,7 +239,7 @@ test "alarms on chosen days agree with the plain version" (seed: u32) {
     if missing.is_empty() {
       expect town.alarms(reminders, from, until) == all.filter(alarm => from <= alarm.at < until)
     } else {
-      expect town.alarms(reminders, from, until) fails :date(date) and missing.has(date)
+      expect town.alarms(reminders, from, until) fails :date(date) and date == missing.min()
     }
 
     // A reminder that isn't over has a missing day long before the twentieth.
@@ -224,7 +248,9 @@ test "alarms on chosen days agree with the plain version" (seed: u32) {
     if needed.is_empty() {
       expect town.next_alarms(reminders, from) == all.filter(alarm => alarm.at == soonest)
     } else {
-      expect town.next_alarms(reminders, from) fails :date(date) and needed.has(date)
+      expect town.next_alarms(reminders, from) fails :date(date)
+        and needed.has(date)
+        and date == needed_soonest(plain, chosen, from)
     }
   }
 }
@@ -272,7 +298,9 @@ test "batches agree with the plain version" (seed: u32) {
     if fitting.size == limit or needed.is_empty() {
       expect batch.missing is none
     } else {
-      expect batch.missing is some(:date(date)) and needed.has(date)
+      expect batch.missing is some(:date(date))
+        and needed.has(date)
+        and date == needed_soonest(plain, chosen, fitting.last()?.at else after)
     }
   }
 }

@@ -63,6 +63,12 @@ pub fn PlainTown.missing_between(self, first: Moment, last: Moment) -> List<Date
   })
 }
 
+// The first moment at which a missing date could have a time.
+pub fn PlainTown.start_of(self, date: Date) -> Moment {
+  earliest = @events.map(event => Int(event.time.since_midnight)).min() else 0
+  date.start_of_day() - @offset + 1m * min(earliest, 0)
+}
+
 // What a reminder was given for its days.
 pub data PlainDays { weekdays: List<Weekday>, first: Date?, last: Date?, except: List<Date> }
 
