@@ -21,6 +21,7 @@
 12. A batch never has more alarms than my limit.
 13. Nearing the end of my timetable doesn't cost me the alarms before the missing date is needed, and I'm told which date that is.
 14. Stray quotes never silently cost me a row, or give a date another row's times. The open question has the two cases that get past this.
+15. The order of my reminders never changes which date I'm told is missing.
 
 ## Other rules
 - A day has the eight times that Indonesian timetables print: imsak, subuh, terbit, dhuha, dzuhur, ashar, maghrib and isya. The five prayers are required. Imsak, terbit and dhuha may be left out on any day.
@@ -37,6 +38,8 @@
 - At the very instant of a time, the next time is the one after it. Imsak, terbit and dhuha count as next times where they're published.
 - After the last stored isya, or before a gap, the countdown reports the following date as missing. It doesn't jump to a later one.
 - A missing date is taken to have times anywhere from its midnight to the next, or as far beyond those as any of the town's stored times go. A reminder that could be due for a time in that span reports the date, if it's one of its days.
+- The next alarms and a batch look as far as the first moment at which any reminder rings, or could ring for a missing date with none of its alarms for earlier dates still to come. The dates that are needed soonest are those that a window up to and including that moment lacks.
+- Among missing dates, one before the year 0 is the earliest, and one after 9999 the latest. Any of them is reported before an alarm that's too far off to be a Moment.
 - That span only goes by the stored times. So if isya is adjusted to 23:59 on the stored dates, a countdown at 00:00 doesn't report a missing yesterday, whose isya might have come at 00:01.
 - The countdown goes through the dates in order, from the first whose span isn't over, and reports one that's missing. It stops at the first stored time that's still to come, since a later date's times would have to follow that one.
 - A time that's adjusted across midnight stays in its own date's schedule. It may not reach the neighboring day's times, if that day is stored.

@@ -88,7 +88,7 @@ fn Town.next_alarms_given(self, quiet: [Int?], reminders: [Reminder], now: Momen
   claim if fails missing { @is_needed_soonest(missing, reminders, now.micros()) }
 
   soonest = quiet.filter_map(end => end).min() else return []
-  spec from = now.micros() + 1
+  from = now.micros() + 1
   prove @are_quiet(reminders, from, soonest)
   prove any i in 0..reminders.size { quiet[i] == soonest }
 
@@ -102,7 +102,9 @@ fn Town.next_alarms_given(self, quiet: [Int?], reminders: [Reminder], now: Momen
 
     // Where dates overlap, a reminder can need a missing one a little before its stored alarm.
     if quiet[position] is some(end) and end - @reach.overlap() * micros_per_minute <= soonest {
-      alarms.append(@alarms_between([reminder], now.micros() + 1, soonest + 1))
+      alarms.append(@alarms_between([reminder], from, soonest + 1)) catch _ {
+        fail @missing_for(reminders, from, soonest + 1)
+      }
     }
   }
 

@@ -38,8 +38,8 @@ inline fn Reminder.first_day_from(self, start: Int) -> Int? {
 }
 
 // Returns the alarms at or after `from` and before `until`, earliest first. So if each window
-// starts where the last one ended, no alarm is lost or repeated. It fails if a missing date could
-// have an alarm in the window.
+// starts where the last one ended, no alarm is lost or repeated. It fails with the earliest
+// missing date that could have an alarm in the window, if there is one.
 pub fn Town.alarms(self, reminders: [Reminder], from: Moment, until: Moment) -> List<Alarm>
     fails Missing {
   claim if succeeds {
@@ -56,7 +56,7 @@ pub fn Town.alarms(self, reminders: [Reminder], from: Moment, until: Moment) -> 
 
 // Returns the first alarm after `now`, and any others at that same moment. The list is only empty
 // if no reminder can ever ring again. It fails if a missing date could have an alarm as soon as
-// those.
+// those, and names the one that's needed soonest, or the earliest of several.
 pub fn Town.next_alarms(self, reminders: [Reminder], now: Moment) -> List<Alarm> fails Missing {
   claim if succeeds { @are_next_alarms(result, reminders, now.micros()) }
   claim if fails missing { @lacks_next_alarms(missing, reminders, now.micros()) }
@@ -146,12 +146,13 @@ fn Town.alarms_between(self, reminders: [Reminder], from: Instant, until: Instan
 
       next = day + 1
       prove @could_ring_at(day, reminder, max(start - 1440 * day, @reach.first), from, until)
-      minute = @times.minute_in(@index_of(day), Int(reminder.prayer)) else continue
+      index = @calendar.position(day) else fail @missing_for(reminders, from, until)
+      minute = @times.minute_in(index, Int(reminder.prayer)) else continue
       if start <= day * minutes_per_day + minute < end {
         prove @instant(day, reminder.prayer) is not none and not @is_quiet(reminder, from, until)
         event = @event(day, reminder.prayer, minute)
         at = Moment.checked_from_micros(event.at.micros() - reminder.before.micros())
-          else fail Missing.outside_calendar
+          else fail @missing_for(reminders, from, until)
         alarms.push(Alarm { at, reminder, event })
       }
     }
@@ -162,6 +163,50 @@ fn Town.alarms_between(self, reminders: [Reminder], from: Instant, until: Instan
 
   alarms.sort_by(alarm => alarm.at)
   alarms
+}
+
+// Returns what to report for a window whose alarms can't be given. All the reminders have a say, so
+// that it doesn't matter which of them was found to fail first.
+fn Town.missing_for(self, reminders: [Reminder], from: Instant, until: Instant) -> Missing {
+  claim @is_earliest(result, reminders, from, until)
+
+  days = reminders.filter_map(reminder => @first_missing_day(reminder, from, until))
+
+  // If no day is missing, an alarm is too far off to be a Moment.
+  earliest = days.min() else return :outside_calendar
+  prove @lacks_first(earliest, reminders, from, until)
+  Missing.date(date_of(earliest)) catch outside { outside }
+}
+
+// Returns the first of a reminder's days that's missing, and could have an alarm in the window.
+fn Town.first_missing_day(self, reminder: Reminder, from: Instant, until: Instant) -> Int? {
+  claim if result is some(day) { not @has(day) and @could_ring(day, reminder, from, until) }
+  claim every day: Int {
+    if not @has(day) and @could_ring(day, reminder, from, until) {
+      result is some(first) and first <= day
+    }
+  }
+
+  start = @first_minute_from(from + reminder.before.micros())
+  end = @first_minute_from(until + reminder.before.micros())
+  if start >= end { return none }
+
+  last_day = (end - 1 - @reach.first).floor_div(minutes_per_day)
+  var next = @first_day_reaching(start)
+  while reminder.first_day_from(next) is some(day) and day <= last_day {
+    invariant @first_day_reaching(start) <= next <= max(@first_day_reaching(start), last_day + 1)
+    invariant every earlier: Int {
+      if earlier < next and @could_ring(earlier, reminder, from, until) { @has(earlier) }
+    }
+
+    decreases last_day - next
+
+    prove @could_ring_at(day, reminder, max(start - 1440 * day, @reach.first), from, until)
+    if @calendar.position(day) is none { return day }
+    next = day + 1
+  }
+
+  none
 }
 
 // Returns the first instant, at or after `from`, at which a reminder is due or a missing date could
