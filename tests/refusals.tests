@@ -1,0 +1,54 @@
+// Whether a refused import is put down to the town's adjustments, or to what was published.
+
+import jadwal { Adjustments, Prayer, Refused, Schedule, Timetable }
+import ./fortnight { day_of, jakarta, stored }
+import ./helpers { clock, january }
+
+// Subuh is where an imsak would be, if Jakarta had one.
+fn with_early_subuh() -> Timetable {
+  var timetable = stored(jakarta(without_imsak: List.filled_by(14, day => day + 1)))
+  timetable.adjust("Jakarta", Adjustments { subuh: -10 })
+  timetable
+}
+
+// The second note keeps the quick reader from reading the sheet.
+fn sheet_of(rows: [(Str, Schedule)]) -> Text {
+  note = each("", "\"a, b\"")
+  var text = "note,town,zone,date,imsak,subuh,terbit,dhuha,dzuhur,ashar,maghrib,isya\n"
+  for (town, day) in rows {
+    times = Prayer.all.map(prayer => day.get(prayer)?.text() else "").join(",")
+    text.add("{note},{town},WIB,{day.date},{times}\n")
+  }
+
+  text
+}
+
+fn blames_early_subuh(refused: Refused) -> Bool {
+  refused.reason is not :out_of_order(_, _)
+    and refused.text()
+      == "Jakarta: the town's adjustments would put subuh on 2027-01-02 out of "
+        + "order, so change them first"
+}
+
+test "a good sheet isn't blamed for an adjustment, and is imported once that's changed" {
+  var timetable = with_early_subuh()
+  sheet = sheet_of([("Bogor", day_of(2)), ("Jakarta", day_of(2))])
+  expect timetable.add_csv(sheet) fails Refused(refused) and blames_early_subuh(refused)
+  expect timetable.add("JAKARTA", :wib, [day_of(2)]) fails refused and blames_early_subuh(refused)
+  expect timetable.to_bytes() == with_early_subuh().to_bytes()
+
+  timetable.adjust("Jakarta", Adjustments {})
+  timetable.add_csv(sheet)
+  expect timetable.town_names() == ["Jakarta", "Bogor"]
+  expect timetable.adjust("Jakarta", Adjustments { subuh: -10 }) fails Refused(refused)
+    and refused == Refused { town: "Jakarta", reason: :out_of_order(january(2), :subuh) }
+}
+
+test "a faulty sheet is blamed, even if an adjustment doesn't fit an earlier date" {
+  var timetable = with_early_subuh()
+  faulty = Schedule { ..day_of(3), ashar: clock("12:00") }
+  sheet = sheet_of([("Jakarta", day_of(2)), ("Jakarta", faulty)])
+  expect timetable.add_csv(sheet) fails Refused(refused)
+    and refused.reason == :out_of_order(january(3), :ashar)
+    and refused.text() == "Jakarta: ashar on 2027-01-03 wouldn't be after the time before it"
+}
