@@ -40,6 +40,9 @@ pub type Reason =
   // This date was given twice, with different times.
   | conflicting_days(Date)
   | conflicting_zones
+  // An import's times are in order as published, but with the town's adjustments this one wouldn't
+  // be later than the one before it.
+  | conflicting_adjustments(Date, Prayer)
 
 Refused is Shown {
   fn text(self) -> Text {
@@ -48,6 +51,7 @@ Refused is Shown {
       :out_of_range(date, prayer) => "{prayer.name} for {date} isn't on that date or the next"
       :conflicting_days(date) => "{date} is given twice, with different times"
       :conflicting_zones => "it's given in two different time zones"
+      :conflicting_adjustments(date, prayer) => "the town's adjustments would put {prayer.name} on {date} out of order, so change them first"
     }
 
     "{@town}: {reason}"

@@ -40,8 +40,12 @@ internal spec fn Town.is_new(self, name: Str, zone: Zone, schedules: [Schedule])
 
 // Whether the town has these schedules, and is otherwise as it was.
 internal spec fn Town.is_update(self, earlier: Town, schedules: [Schedule]) -> Bool {
-  @has_settings_of(earlier)
-    and (every schedule in schedules { @publishes(schedule) })
+  @has_settings_of(earlier) and @has_updated_times(earlier, schedules)
+}
+
+// The same, whatever its adjustments are.
+internal spec fn Town.has_updated_times(self, earlier: Town, schedules: [Schedule]) -> Bool {
+  (every schedule in schedules { @publishes(schedule) })
     and every day: Int { edition.has_day(schedules, day) or @has_day_of(earlier, day) }
 }
 

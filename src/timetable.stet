@@ -53,6 +53,8 @@ pub fn Timetable.add(edit self, name: Str, zone: Zone, schedules: [Schedule]) fa
     every town: Town { not is_added(town, earlier, name, zone, schedules) }
   }
 
+  claim if fails refused { blames_rightly(refused, earlier, zone, schedules) }
+
   @put(@town_with_schedules(name, zone, schedules))
 }
 
@@ -121,6 +123,8 @@ fn Timetable.town_with_schedules(self, name: Str, zone: Zone, schedules: [Schedu
     every town: Town { not is_added(town, earlier, name, zone, schedules) }
   }
 
+  claim if fails refused { blames_rightly(refused, earlier, zone, schedules) }
+
   town = @stored(name, zone) else return Town(name, zone, schedules)
   edition = Edition(town.name, schedules)
   proof town.is_updated_alike_by(edition, schedules)
@@ -156,6 +160,20 @@ spec fn is_added(town: Town, earlier: Town?, name: Str, zone: Zone, schedules: [
     some(was) => was.zone == zone and town.is_update(was, schedules)
     none => town.is_new(name, zone, schedules)
   }
+}
+
+// Whether a refusal blames the town's adjustments exactly when they're all that's wrong, so that a
+// town with other adjustments could be the result.
+spec fn blames_rightly(
+  refused: Refused,
+  earlier: Town?,
+  zone: Zone,
+  schedules: [Schedule],
+) -> Bool {
+  (refused.reason is :conflicting_adjustments(_, _))
+    == (earlier is some(was)
+      and was.zone == zone
+      and any town: Town { town.has_updated_times(was, schedules) })
 }
 
 spec fn Timetable.keeps_others(self, earlier: Timetable, key: NameKey) -> Bool {

@@ -111,6 +111,12 @@ internal fn Town.updated(self, edition: Edition) -> Town {
     }
   }
 
+  // The adjustments are blamed exactly when a town with others could hold those times.
+  claim if fails refused {
+    (refused.reason is :conflicting_adjustments(_, _))
+      == any town: Town { town.holds_over(edition, self) }
+  }
+
   var town = Town.publish(@name, @zone, edition.laid_over(@calendar, @times.days))
   prove every other: Town {
     if other.has_settings_of(self) and other.holds_over(edition, self) {
@@ -183,6 +189,7 @@ pub fn Town.adjust(edit self, adjustments: Adjustments) fails Refused {
   claim succeeds == (old self).stays_in_order_with(adjustments)
   claim if succeeds { @adjustments() == adjustments } else { identical(self, old self) }
   claim @differs_only_in_adjustments(old self)
+  claim if fails refused { refused.reason is :out_of_order(_, _) }
 
   survey = @times.days.survey()
   self = assemble(@name, @zone, copy @calendar, copy @times.days, survey, to_shifts(adjustments))

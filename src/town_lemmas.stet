@@ -6,13 +6,11 @@ part of town
 internal proof fn Town.is_updated_alike_by(self, edition: Edition, schedules: [Schedule]) {
   require edition.is_of(schedules)
   claim every town: Town {
-    if town.has_settings_of(self) and town.holds_over(edition, self) {
-      town.is_update(self, schedules)
-    }
+    if town.holds_over(edition, self) { town.has_updated_times(self, schedules) }
   }
 
   claim every town: Town {
-    if town.is_update(self, schedules) { town.holds_over(edition, self) }
+    if town.has_updated_times(self, schedules) { town.holds_over(edition, self) }
   }
 }
 

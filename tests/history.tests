@@ -44,6 +44,24 @@ fn imported(take model: Model, listings: [Listing]) -> Model? {
   if model.all((_, town) => town.is_ordered()) { model } else { none }
 }
 
+// Whether a refusal blames its town's adjustments exactly when that town's listings would be
+// accepted without them, and then names the first time that they put out of order.
+fn blames_rightly(refused: Refused, take model: Model, listings: [Listing]) -> Bool {
+  named = listings.first_where(each => {
+    each.name == refused.town or model.get(each.spelling / 2)?.name == refused.town
+  })
+
+  number = (named?.spelling else return false) / 2
+  adjustments = model.get(number)?.adjustments else Adjustments {}
+  if edit model.get(number) is some(town) { town.adjustments = Adjustments {} }
+  after = imported(model, listings.filter(each => each.spelling / 2 == number))
+    else return refused.reason is not :conflicting_adjustments(_, _)
+
+  town = after.get(number) else return false
+  PlainTown(town.schedules(), 0s, adjustments).first_misplaced() is some(event)
+    and refused.reason == :conflicting_adjustments(event.date, event.prayer)
+}
+
 // A late isya makes a wide day, crosses midnight or comes after the next day's first time.
 fn random_listing(edit rng: random.Rng) -> Listing {
   spelling = rng.below(names.size)
@@ -86,7 +104,8 @@ fn take_step(edit rng: random.Rng, edit timetable: Timetable, edit model: Model)
         timetable.add(listing.name, listing.zone, listing.days)
         model = after
       } else {
-        expect timetable.add(listing.name, listing.zone, listing.days) fails _
+        expect timetable.add(listing.name, listing.zone, listing.days) fails refused
+          and blames_rightly(refused, model, [listing])
       }
     }
     2..=5 => {
@@ -97,7 +116,8 @@ fn take_step(edit rng: random.Rng, edit timetable: Timetable, edit model: Model)
         timetable.add_csv(text)
         model = after
       } else {
-        expect timetable.add_csv(text) fails Refused { .. }
+        expect timetable.add_csv(text) fails Refused(refused)
+          and blames_rightly(refused, model, trimmed)
       }
     }
     6 | 7 => {

@@ -36,6 +36,14 @@ pub fn PlainTown.is_ordered(self) -> Bool {
   every i in 1..@events.size { @events[i - 1].at < @events[i].at }
 }
 
+pub fn PlainTown.first_misplaced(self) -> Event? {
+  for i in 1..@events.size {
+    if @events[i].at <= @events[i - 1].at { return @events[i] }
+  }
+
+  none
+}
+
 pub fn PlainTown.next(self, now: Moment) -> Event? { @events.first_where(event => event.at > now) }
 
 // Every alarm in the timetable, earliest first.

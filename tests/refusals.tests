@@ -24,7 +24,7 @@ fn sheet_of(rows: [(Str, Schedule)]) -> Text {
 }
 
 fn blames_early_subuh(refused: Refused) -> Bool {
-  refused.reason is not :out_of_order(_, _)
+  refused == Refused { town: "Jakarta", reason: :conflicting_adjustments(january(2), :subuh) }
     and refused.text()
       == "Jakarta: the town's adjustments would put subuh on 2027-01-02 out of "
         + "order, so change them first"

@@ -39,7 +39,7 @@ test "an edition is refused if the town's adjustments or zone don't fit it" {
   var timetable = two_towns()
   tight = Schedule { ..ordinary_day(3), isya: clock("18:20") }
   expect timetable.add("Kota Bogor", :wib, [tight]) fails Refused {
-    reason: :out_of_order(_, :isya),
+    reason: :conflicting_adjustments(_, :isya),
     ..,
   }
 
