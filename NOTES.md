@@ -22,6 +22,7 @@
 13. Nearing the end of my timetable doesn't cost me the alarms before the missing date is needed, and I'm told which date that is.
 14. Stray quotes never silently cost me a row, or give a date another row's times. The open question has the two cases that get past this.
 15. The order of my reminders never changes which date I'm told is missing.
+16. A refused import blames my adjustments exactly when they're all that's wrong with that town.
 
 ## Other rules
 - A day has the eight times that Indonesian timetables print: imsak, subuh, terbit, dhuha, dzuhur, ashar, maghrib and isya. The five prayers are required. Imsak, terbit and dhuha may be left out on any day.
@@ -50,6 +51,6 @@
 - An authority's timetable comes as records, or as CSV with the columns that README.md gives. A sheet needn't end with a line break.
 - In the limit on a cell's separators, a line break is an LF or a CR, even a lone one.
 - One import may repeat a date only with the same times. A later import replaces that date, and keeps the town's other dates and its adjustments.
-- A later import is refused if the town's adjustments would put it out of order, or if it has another zone. Change the adjustments, or remove the town, first.
+- A later import is refused if the town's adjustments would put it out of order, or if it has another zone. Change the adjustments, or remove the town, first. A refusal names one town, so a sheet that's refused for one town's adjustments may still be faulty for a later town.
 - A sheet with a heading and no rows adds nothing, and isn't an error. A text without that heading is refused, even if it's empty. So is a sheet with two of any of its eleven columns. Other columns may share a heading.
 - A timetable doesn't record its authority.

@@ -92,7 +92,7 @@ pub fn Timetable.adjust(edit self, name: Str, adjustments: Adjustments) fails Mi
         and town.adjustments() == adjustments
         and town.differs_only_in_adjustments(earlier)
     } else {
-      fails Refused
+      fails Refused { reason: :out_of_order(_, _), .. }
     }
     none => fails Missing
   }

@@ -127,7 +127,13 @@ internal fn Town.updated(self, edition: Edition) -> Town {
     keeps_same_order(town, other)
   }
 
-  if @times.shifts != unadjusted { town.adjust(@adjustments()) }
+  if @times.shifts == unadjusted { return town }
+
+  // All the published times are in order, so only the adjustments can be at fault.
+  town.adjust(@adjustments()) catch Refused { reason: :out_of_order(date, prayer), .. } {
+    fail Refused { town: @name, reason: :conflicting_adjustments(date, prayer) }
+  }
+
   town
 }
 
