@@ -13,10 +13,11 @@ sed -n '/^\*\*To fill a phone/,/^```$/p' README.md \
 cd "$app"
 
 cat > phone/phone.tests <<'END'
-import jadwal { Adjustments }
+import jadwal { Adjustments, ClockTime, Prayer, Schedule, Zone }
+import random
 import system { FakeStdout }
 import time
-import ./fortnight { jakarta }
+import ./fortnight { day_of, jakarta }
 import ./helpers { wib }
 
 data App {
@@ -69,6 +70,43 @@ test "after maghrib is adjusted, only its new time rings" {
   app.handle_change()
   expect app.held == List.filled_by(14, day => wib(day + 1, "18:17:00"))
   expect app.report == "get a newer timetable: the timetable has no times for 2027-01-15"
+}
+
+// It stands for another town, or for the same one after a correction.
+fn random_town(edit rng: random.Rng) -> Town {
+  days = List.filled_by(10 + rng.below(30), day => Schedule {
+    ..day_of(day),
+    isya: ClockTime { since_midnight: 1160 + rng.below(20) },
+  })
+
+  Town("Anywhere", Zone.all[rng.below(3)], days)
+}
+
+fn random_reminders(edit rng: random.Rng) -> List<Reminder> {
+  List.filled_by(rng.below(8), _ => Reminder {
+    prayer: Prayer.all[rng.below(8)],
+    before: 10m * rng.below(3),
+  })
+}
+
+test "whatever changes, the phone holds just the alarms that are now due soonest" (seed: u32) {
+  var rng = random.new(seed)
+  town = random_town(edit rng)
+  var app = App(town, random_reminders(edit rng), wib(1, "12:00:00"))
+  for _ in 0..10 {
+    app.wait(1m * rng.below(3000))
+    if rng.below(2) == 0 {
+      match rng.below(3) {
+        0 => app.town.adjust(Adjustments { maghrib: rng.below(11) - 5 })
+        1 => app.town = random_town(edit rng)
+        else => app.reminders = random_reminders(edit rng)
+      }
+
+      app.handle_change()
+    }
+
+    expect app.held == app.town.batch(app.reminders, app.now, 64).alarms.map(alarm => alarm.at)
+  }
 }
 END
 
