@@ -49,7 +49,9 @@ fn App.wait(edit self, delay: Duration) {
 
 // What README.md has an app do once its town, times or reminders have changed.
 fn App.handle_change(edit self) {
-  @wait(0s)
+  var stdout = FakeStdout.new()
+  with Console = edit stdout { @after = refill(@town, @reminders, @now) }
+  @obey(stdout.out.utf8_lossy())
 }
 
 fn App.obey(edit self, printed: Str) {
@@ -57,6 +59,8 @@ fn App.obey(edit self, printed: Str) {
   for line in printed.lines() {
     if line.strip_prefix("set ") is some(moment) {
       @held.push(time.parse(moment) else panic("that's a moment"))
+    } else if line == "clear every alarm" {
+      @held.clear()
     } else {
       @report = line
     }
