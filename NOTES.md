@@ -1,8 +1,7 @@
 # Notes
 
 ## Open questions
-1. What should a batch do when its limit falls among alarms that share a moment? The app asks again from its last alarm's moment, so any of them that were cut off would never ring, against rule 5. So a batch stops before that moment, short of its limit. If that's its very first moment, the call fails with `LimitTooSmall`, which gives the moment and how many alarms it has. The ticket names no such failure, but giving them all would break rule 12, and an empty batch would say that the reminders are over.
-2. Should more sheets be refused, for rule 14? The ticket refuses just a cell with a line break and ten separators, and has every other quoted cell read as before, so the package does that. Two kinds of sheet still have rows joined silently, since each is also a valid sheet with short notes. Refusing any cell with a line break and one separator would stop both, and some honest notes too.
+1. Should more sheets be refused, for rule 14? The ticket refuses just a cell with a line break and ten separators, and has every other quoted cell read as before, so the package does that. Two kinds of sheet still have rows joined silently, since each is also a valid sheet with short notes. Refusing any cell with a line break and one separator would stop both, and some honest notes too.
    - A row stops at its ditto mark, as in `Jakarta,WIB,2027-01-02,"`, and the next has a ditto mark and its times. The joined cell has three separators, and 01-02 gets the times of 01-03.
    - Four or more stray quotes split the joined text into two cells, so that the one with the line break has fewer than ten. That takes two columns that accept any text, such as two notes side by side.
 
@@ -31,7 +30,7 @@
 - The date that counts is that of the schedule that the prayer is in, and not the one on which the alarm rings. An Islamic date is never worked out.
 - A reminder that's listed twice rings twice. One whose time isn't published on one of its days is skipped there, and only the check reports that.
 - The next alarms are empty when no reminder can ever ring again, for a stored date or a missing one. A reminder with no last date is never over, unless it has no weekdays.
-- A batch has the soonest alarms after its moment, in a window's order. It has all of a moment's alarms or none of them, and as many moments as fit its limit. Asking again from its last alarm loses and repeats nothing.
+- A batch has the soonest alarms after its moment, in a window's order. It has all of a moment's alarms or none of them, and as many moments as fit its limit. Asking again from its last alarm loses and repeats nothing. If its very first moment has more alarms than a positive limit, it fails with `LimitTooSmall`.
 - A batch stops where the next alarms would report something missing, and reports the same, unless it has reached its limit.
 - An empty batch that reports nothing means that no reminder can ever ring again, unless its limit is zero or less, which always gives one.
 - A batch costs as much as the alarms that there are, however large its limit is.
