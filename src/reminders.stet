@@ -79,7 +79,6 @@ fn Town.search_next_alarms(self, reminders: [Reminder], now: Moment) -> List<Ala
   soonest = reminders.filter_map(reminder => @quiet_until(reminder, from)).min() else return []
 
   prove @are_quiet(reminders, from, soonest)
-  prove any reminder in reminders { @quiet_until(reminder, from) == soonest }
   prove @is_first_stop(soonest, reminders, from)
   alarms = @alarms_between(reminders, from, soonest + 1)
   proof share_a_moment(self, alarms, reminders, from, soonest)
@@ -122,7 +121,6 @@ fn Town.alarms_between(self, reminders: [Reminder], from: Instant, until: Instan
     var next = @first_day_reaching(start)
     while reminder.first_day_from(next) is some(day) and day <= last_day {
       invariant @first_day_reaching(start) <= next <= max(@first_day_reaching(start), last_day + 1)
-      invariant if alarms.is_empty() { found.is_empty() }
       invariant every earlier: Int {
         if earlier < next and @could_ring(earlier, reminder, from, until) { @has(earlier) }
       }
@@ -149,7 +147,6 @@ fn Town.alarms_between(self, reminders: [Reminder], from: Instant, until: Instan
       index = @calendar.position(day) else fail @missing_for(reminders, from, until)
       minute = @times.minute_in(index, Int(reminder.prayer)) else continue
       if start <= day * minutes_per_day + minute < end {
-        prove @instant(day, reminder.prayer) is not none and not @is_quiet(reminder, from, until)
         event = @event(day, reminder.prayer, minute)
         at = Moment.checked_from_micros(event.at.micros() - reminder.before.micros())
           else fail @missing_for(reminders, from, until)
@@ -195,6 +192,8 @@ fn Town.first_missing_day(self, reminder: Reminder, from: Instant, until: Instan
   var next = @first_day_reaching(start)
   while reminder.first_day_from(next) is some(day) and day <= last_day {
     invariant @first_day_reaching(start) <= next <= max(@first_day_reaching(start), last_day + 1)
+
+    // The days that it has passed are stored, if the window needs them.
     invariant every earlier: Int {
       if earlier < next and @could_ring(earlier, reminder, from, until) { @has(earlier) }
     }

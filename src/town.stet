@@ -123,7 +123,6 @@ internal fn Town.updated(self, edition: Edition) -> Town {
       town.stays_in_order_with(@adjustments())
     }
   } by {
-    prove every day: Int { town.has_day_of(other, day) }
     keeps_same_order(town, other)
   }
 
