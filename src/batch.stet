@@ -38,7 +38,7 @@ pub fn Town.batch(self, reminders: [Reminder], after: Moment, limit: Int) -> Bat
   var alarms = List<Alarm>(), now = after
 
   // A reminder's search can be long, so its answer is kept until that instant has passed.
-  var quiet = reminders.map(reminder => @quiet_until(reminder, after.micros() + 1))
+  var quiet = @each_quiet_until(reminders, after)
   while alarms.size < limit {
     invariant alarms.size <= max(limit, 0) and now.micros() == end_of(alarms, after.micros())
     invariant now >= after and every alarm in alarms { alarm.at <= now }
@@ -77,39 +77,6 @@ pub fn Town.batch(self, reminders: [Reminder], after: Moment, limit: Int) -> Bat
   }
 
   Batch { alarms, missing: none }
-}
-
-// Returns what `next_alarms` does, given the instant that each reminder is quiet until.
-fn Town.next_alarms_given(self, quiet: [Int?], reminders: [Reminder], now: Moment) -> List<Alarm>
-    fails Missing {
-  proved require @are_quiet_until(quiet, reminders, now.micros() + 1)
-  claim if succeeds { @are_next_alarms(result, reminders, now.micros()) }
-  claim if fails missing { @lacks_next_alarms(missing, reminders, now.micros()) }
-  claim if fails missing { @is_needed_soonest(missing, reminders, now.micros()) }
-
-  soonest = quiet.filter_map(end => end).min() else return []
-  from = now.micros() + 1
-  prove @are_quiet(reminders, from, soonest)
-  prove any i in 0..reminders.size { quiet[i] == soonest }
-
-  var alarms = List<Alarm>()
-  for position, reminder in reminders {
-    invariant if alarms.is_empty() { @are_quiet(reminders[..position], from, soonest + 1) }
-    invariant every earlier in 0..position { @has_dates_for(reminders[earlier], from, soonest + 1) }
-    invariant every alarm: Alarm {
-      alarms.count_of(alarm) == @times_due(alarm, reminders[..position], from, soonest + 1)
-    }
-
-    // Where dates overlap, a reminder can need a missing one a little before its stored alarm.
-    if quiet[position] is some(end) and end - @reach.overlap() * micros_per_minute <= soonest {
-      alarms.append(@alarms_between([reminder], from, soonest + 1)) catch _ {
-        fail @missing_for(reminders, from, soonest + 1)
-      }
-    }
-  }
-
-  proof share_a_moment(self, alarms, reminders, from, soonest)
-  alarms
 }
 
 // Moves on each reminder that has just rung.

@@ -77,6 +77,14 @@ pub inline fn Calendar.position(self, day: Int) -> Size? {
   if run.first <= day { run.start + day - run.first } else { none }
 }
 
+// Returns the day that follows the run which has this one.
+pub inline fn Calendar.end_of_run(self, day: Int) -> Int {
+  proved require @position(day) is not none
+  claim result > day and every each in day..result { @position(each) is not none }
+
+  @runs[@runs.partition_point(each => each.last < day)].last + 1
+}
+
 // Returns the first day and the last, if there's no gap between them.
 pub inline fn Calendar.only_run(self) -> (DayNumber, DayNumber)? {
   claim if result is some((first, last)) { last - first + 1 == @size and @runs_from(first) }

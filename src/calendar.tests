@@ -16,6 +16,10 @@ test "every set of ten days agrees with a plain list" {
     calendar = Calendar(days)
     expect calendar.days() == days and Calendar.of(days) == calendar
     for day in -6..=5 { expect calendar.position(day) == days.find(day) }
+    for day in days {
+      expect calendar.end_of_run(day)
+        == List.filled_by(11, i => day + i).first_where(each => days.all(other => other != each))
+    }
   }
 }
 

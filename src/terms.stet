@@ -246,6 +246,66 @@ spec fn Town.could_ring_at(
   from <= @midnight(day) + 60_000_000 * minute - reminder.before.micros() < until
 }
 
+// Whether one of a reminder's alarms in the window is too far off to be a Moment.
+spec fn Town.rings_too_far(self, reminder: Reminder, from: Int, until: Int) -> Bool {
+  any day: Int {
+    reminder.has_day(day)
+      and @instant(day, reminder.prayer) is some(at)
+      and from <= at - reminder.before.micros() < until
+      and not is_moment(at - reminder.before.micros())
+  }
+}
+
+// Whether this is what a search of the window finds for these reminders.
+spec fn Town.are_findings(
+  self,
+  found: Findings,
+  reminders: [Reminder],
+  from: Int,
+  until: Int,
+) -> Bool {
+  if found.missing_day is some(day) { return @lacks_first(day, reminders, from, until) }
+  (every reminder in reminders { @has_dates_for(reminder, from, until) })
+    and if found.is_too_far {
+      any reminder in reminders { @rings_too_far(reminder, from, until) }
+    } else {
+      (not found.alarms.is_empty() or @are_quiet(reminders, from, until)) and every alarm: Alarm {
+        found.alarms.count_of(alarm) == @times_due(alarm, reminders, from, until)
+      }
+    }
+}
+
+// Whether these are the earlier findings, with those for one more reminder.
+spec fn Town.adds_findings(
+  self,
+  found: Findings,
+  earlier: Findings,
+  reminder: Reminder,
+  from: Int,
+  until: Int,
+) -> Bool {
+  (every day: Int {
+    is_missing =
+      earlier.missing_day == day or (not @has(day) and @could_ring(day, reminder, from, until))
+    if is_missing {
+      found.missing_day is some(first) and first <= day
+    } else {
+      found.missing_day != day
+    }
+  })
+    and (found.is_too_far == earlier.is_too_far
+      or (found.is_too_far and @rings_too_far(reminder, from, until)))
+    and if found.missing_day is none and not found.is_too_far {
+      (not found.alarms.is_empty()
+          or (earlier.alarms.is_empty() and @is_quiet(reminder, from, until)))
+        and every alarm: Alarm {
+          found.alarms.count_of(alarm)
+            == earlier.alarms.count_of(alarm)
+              + Int(alarm.reminder == reminder and @is_due(alarm, from, until))
+        }
+    }
+}
+
 spec fn is_moment(instant: Int) -> Bool { -(1 << 59) <= instant <= 1 << 59 }
 
 // Whether these are all the alarms from just after `now` up to the moment of the first of them.

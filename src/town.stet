@@ -1,6 +1,14 @@
 // One town's timetable, by date.
 
-part terms, town_lemmas, upcoming, reminders, batch, reminder_check, stretch, town_bytes
+part terms
+part town_lemmas
+part upcoming
+part reminders
+part next_alarms
+part batch
+part reminder_check
+part stretch
+part town_bytes
 
 import bytes { Bytes }
 import time { Date, DayNumber }

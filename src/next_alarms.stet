@@ -1,0 +1,176 @@
+// Finds the soonest alarms. It first works out how long each reminder is quiet for, and then
+// searches the window that ends with the shortest of those waits.
+
+part of town
+
+// Returns the first alarm after `now`, and any others at that same moment. The list is only empty
+// if no reminder can ever ring again. It fails if a missing date could have an alarm as soon as
+// those, and names the one that's needed soonest, or the earliest of several.
+pub fn Town.next_alarms(self, reminders: [Reminder], now: Moment) -> List<Alarm> fails Missing {
+  claim if succeeds { @are_next_alarms(result, reminders, now.micros()) }
+  claim if fails missing { @lacks_next_alarms(missing, reminders, now.micros()) }
+  claim if fails missing { @is_needed_soonest(missing, reminders, now.micros()) }
+  claim if succeeds {
+    every missing: Missing { not @lacks_next_alarms(missing, reminders, now.micros()) }
+  } by {
+    nothing_is_lacking(self, result, reminders, now.micros())
+  }
+
+  @next_alarms_in_stretch(reminders, now) else @search_next_alarms(reminders, now)
+}
+
+fn Town.search_next_alarms(self, reminders: [Reminder], now: Moment) -> List<Alarm> fails Missing {
+  @next_alarms_given(@each_quiet_until(reminders, now), reminders, now)
+}
+
+// Returns what `next_alarms` does, given the instant that each reminder is quiet until. A batch
+// keeps those from one moment to the next.
+fn Town.next_alarms_given(self, quiet: [Int?], reminders: [Reminder], now: Moment) -> List<Alarm>
+    fails Missing {
+  proved require @are_quiet_until(quiet, reminders, now.micros() + 1)
+  claim if succeeds { @are_next_alarms(result, reminders, now.micros()) }
+  claim if fails missing { @lacks_next_alarms(missing, reminders, now.micros()) }
+  claim if fails missing { @is_needed_soonest(missing, reminders, now.micros()) }
+
+  // A reminder that's finished counts as the latest, so it only comes first if they all are.
+  some(some(soonest)) = quiet.min_by(end => end else Int.max_value()) else return []
+  from = now.micros() + 1
+  prove @are_quiet(reminders, from, soonest)
+  prove any i in 0..reminders.size { quiet[i] == soonest }
+  prove @is_first_stop(soonest, reminders, from)
+
+  var found = Findings {}
+  for position, reminder in reminders {
+    invariant @are_findings(found, reminders[..position], from, soonest + 1)
+
+    // Where dates overlap, a reminder can need a missing one a little before its stored alarm.
+    if quiet[position] is some(end) and end - @reach.overlap() * micros_per_minute <= soonest {
+      @search_window(reminder, from, soonest + 1, edit found)
+    }
+  }
+
+  alarms = found.into_alarms()
+  proof share_a_moment(self, alarms, reminders, from, soonest)
+  alarms
+}
+
+inline fn Town.each_quiet_until(self, reminders: [Reminder], now: Moment) -> List<Int?> {
+  claim @are_quiet_until(result, reminders, now.micros() + 1)
+
+  reminders.map(reminder => @quiet_until(reminder, now.micros() + 1))
+}
+
+// Returns the first instant, at or after `from`, at which a reminder is due or a missing date could
+// make it due. Returns none if that never happens.
+fn Town.quiet_until(self, reminder: Reminder, from: Instant) -> Int? {
+  require from.abs() <= (1 << 59) + 1
+  claim if result is none { @is_finished(reminder, from) }
+  claim if result is some(end) {
+    end.abs() < 1 << 61
+      and end >= from
+      and @is_quiet(reminder, from, end)
+      and @has_dates_for(reminder, from, end - 60_000_000 * @reach.overlap())
+      and not (@is_quiet(reminder, from, end + 1) and @has_dates_for(reminder, from, end + 1))
+  }
+
+  claim if result is some(end) {
+    @has_no_stop(reminder, from, end) and @stops_at(reminder, end)
+  }
+
+  start = @first_minute_from(from + reminder.before.micros())
+  found = try @first_possible_minute(reminder, start)
+  spec quiet = @midnight(0) + 60_000_000 * found - reminder.before.micros()
+  prove every day: Int {
+    if reminder.has_day(day) and @reach.first <= found - 1440 * day <= @reach.last {
+      @could_ring(day, reminder, from, quiet + 1)
+    }
+  } by {
+    prove @could_ring_at(day, reminder, found - 1440 * day, from, quiet + 1)
+  }
+
+  (found - @zone.minutes_from_utc()) * micros_per_minute - reminder.before.micros()
+}
+
+fn Town.first_possible_minute(self, reminder: Reminder, start: Int) -> Int? {
+  require start.abs() < 1 << 40
+  claim if result is some(found) { start <= found <= max(start + 14 * 1440, 1 << 32) }
+  claim every day: Int {
+    if reminder.has_day(day)
+        and @minute(day, reminder.prayer) is some(minute)
+        and start <= 1440 * day + minute {
+      result is some(found) and found <= 1440 * day + minute
+    }
+  }
+
+  claim every day: Int {
+    if reminder.has_day(day) and not @has(day) and start <= 1440 * day + @reach.last {
+      result is some(found) and found <= max(start, 1440 * day + @reach.first + @reach.overlap())
+    }
+  }
+
+  // It only goes past the start of a missing date for an earlier date's time.
+  claim every day: Int {
+    if reminder.has_day(day)
+        and not @has(day)
+        and start <= 1440 * day + @reach.last
+        and result is some(found)
+        and found > max(start, 1440 * day + @reach.first) {
+      any earlier: Int {
+        earlier < day
+          and reminder.has_day(earlier)
+          and @minute(earlier, reminder.prayer) == found - 1440 * earlier
+      }
+    }
+  }
+
+  claim if result is some(found) {
+    any day: Int {
+      reminder.has_day(day)
+        and if @has(day) {
+          @minute(day, reminder.prayer) == found - 1440 * day
+        } else {
+          @reach.first <= found - 1440 * day <= @reach.last and every earlier: Int {
+            if earlier < day
+                and reminder.has_day(earlier)
+                and @minute(earlier, reminder.prayer) is some(minute) {
+              1440 * earlier + minute < start
+            }
+          }
+        }
+    }
+  } else {
+    reminder.days is not none and every day: Int {
+      if reminder.has_day(day) and start <= 1440 * day + @reach.last { @has(day) }
+    }
+  }
+
+  var next = @first_day_reaching(start)
+  while reminder.first_day_from(next) is some(day) {
+    invariant @first_day_reaching(start) <= next <= max(@first_day_reaching(start), 2_932_897)
+    invariant every earlier: Int {
+      if @first_day_reaching(start) <= earlier < next and reminder.has_day(earlier) {
+        @has(earlier)
+      }
+    }
+
+    invariant every earlier: Int {
+      if earlier < next
+          and reminder.has_day(earlier)
+          and @minute(earlier, reminder.prayer) is some(minute) {
+        1440 * earlier + minute < start
+      }
+    }
+
+    decreases (1 << 32) - next
+
+    index = @calendar.position(day) else return max(start, day * minutes_per_day + @reach.first)
+    if @times.minute_in(index, Int(reminder.prayer)) is some(minute)
+        and day * minutes_per_day + minute >= start {
+      return day * minutes_per_day + minute
+    }
+
+    next = day + 1
+  }
+
+  none
+}
