@@ -60,22 +60,12 @@ inline fn Town.each_quiet_until(self, reminders: [Reminder], now: Moment) -> Lis
   reminders.map(reminder => @quiet_until(reminder, now.micros() + 1))
 }
 
-// Returns the first instant, at or after `from`, at which a reminder is due or a missing date could
-// make it due. Returns none if that never happens.
+// Returns the first instant, at or after `from`, at which a reminder rings or could ring for a
+// missing date, or none if it never will. A missing date only counts once the reminder's earlier
+// dates have rung, so where times cross midnight, it can be needed a little before that instant.
 fn Town.quiet_until(self, reminder: Reminder, from: Instant) -> Int? {
   require from.abs() <= (1 << 59) + 1
-  claim if result is none { @is_finished(reminder, from) }
-  claim if result is some(end) {
-    end.abs() < 1 << 61
-      and end >= from
-      and @is_quiet(reminder, from, end)
-      and @has_dates_for(reminder, from, end - 60_000_000 * @reach.overlap())
-      and not (@is_quiet(reminder, from, end + 1) and @has_dates_for(reminder, from, end + 1))
-  }
-
-  claim if result is some(end) {
-    @has_no_stop(reminder, from, end) and @stops_at(reminder, end)
-  }
+  claim @is_quiet_until(result, reminder, from)
 
   start = @first_minute_from(from + reminder.before.micros())
   found = try @first_possible_minute(reminder, start)
@@ -91,76 +81,18 @@ fn Town.quiet_until(self, reminder: Reminder, from: Instant) -> Int? {
   (found - @zone.minutes_from_utc()) * micros_per_minute - reminder.before.micros()
 }
 
+// Finds the first of a reminder's days that has its prayer at the local minute `start` or later, or
+// is missing and could have. Returns that time, or for a missing day the soonest that it could be.
+// Returns none if the reminder's days run out first.
 fn Town.first_possible_minute(self, reminder: Reminder, start: Int) -> Int? {
   require start.abs() < 1 << 40
   claim if result is some(found) { start <= found <= max(start + 14 * 1440, 1 << 32) }
-  claim every day: Int {
-    if reminder.has_day(day)
-        and @minute(day, reminder.prayer) is some(minute)
-        and start <= 1440 * day + minute {
-      result is some(found) and found <= 1440 * day + minute
-    }
-  }
-
-  claim every day: Int {
-    if reminder.has_day(day) and not @has(day) and start <= 1440 * day + @reach.last {
-      result is some(found) and found <= max(start, 1440 * day + @reach.first + @reach.overlap())
-    }
-  }
-
-  // It only goes past the start of a missing date for an earlier date's time.
-  claim every day: Int {
-    if reminder.has_day(day)
-        and not @has(day)
-        and start <= 1440 * day + @reach.last
-        and result is some(found)
-        and found > max(start, 1440 * day + @reach.first) {
-      any earlier: Int {
-        earlier < day
-          and reminder.has_day(earlier)
-          and @minute(earlier, reminder.prayer) == found - 1440 * earlier
-      }
-    }
-  }
-
-  claim if result is some(found) {
-    any day: Int {
-      reminder.has_day(day)
-        and if @has(day) {
-          @minute(day, reminder.prayer) == found - 1440 * day
-        } else {
-          @reach.first <= found - 1440 * day <= @reach.last and every earlier: Int {
-            if earlier < day
-                and reminder.has_day(earlier)
-                and @minute(earlier, reminder.prayer) is some(minute) {
-              1440 * earlier + minute < start
-            }
-          }
-        }
-    }
-  } else {
-    reminder.days is not none and every day: Int {
-      if reminder.has_day(day) and start <= 1440 * day + @reach.last { @has(day) }
-    }
-  }
+  claim @is_first_possible_minute(result, reminder, start)
 
   var next = @first_day_reaching(start)
   while reminder.first_day_from(next) is some(day) {
     invariant @first_day_reaching(start) <= next <= max(@first_day_reaching(start), 2_932_897)
-    invariant every earlier: Int {
-      if @first_day_reaching(start) <= earlier < next and reminder.has_day(earlier) {
-        @has(earlier)
-      }
-    }
-
-    invariant every earlier: Int {
-      if earlier < next
-          and reminder.has_day(earlier)
-          and @minute(earlier, reminder.prayer) is some(minute) {
-        1440 * earlier + minute < start
-      }
-    }
-
+    invariant @has_nothing_before(next, reminder, start)
     decreases (1 << 32) - next
 
     index = @calendar.position(day) else return max(start, day * minutes_per_day + @reach.first)

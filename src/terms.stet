@@ -431,6 +431,37 @@ spec fn Town.is_quiet_until(self, end: Int?, reminder: Reminder, from: Int) -> B
     and @stops_at(reminder, until)
 }
 
+// Whether this is the possible minute of the first day that has one. With none, no day has one,
+// which is never so for a daily reminder.
+spec fn Town.is_first_possible_minute(self, found: Int?, reminder: Reminder, start: Int) -> Bool {
+  if found is none {
+    return reminder.days is not none
+      and every day: Int { @possible_minute(day, reminder, start) is none }
+  }
+
+  any day: Int {
+    @possible_minute(day, reminder, start) == found and @has_nothing_before(day, reminder, start)
+  }
+}
+
+spec fn Town.has_nothing_before(self, end: Int, reminder: Reminder, start: Int) -> Bool {
+  every day: Int {
+    if day < end { @possible_minute(day, reminder, start) is none }
+  }
+}
+
+// The first local minute, from `start` on, at which one of a reminder's days has its prayer, or
+// could have it if that day is missing.
+spec fn Town.possible_minute(self, day: Int, reminder: Reminder, start: Int) -> Int? {
+  if not reminder.has_day(day) { return none }
+  if @has(day) {
+    minute = 1440 * day + try @minute(day, reminder.prayer)
+    if minute >= start { minute } else { none }
+  } else {
+    if 1440 * day + @reach.last >= start { max(start, 1440 * day + @reach.first) } else { none }
+  }
+}
+
 spec fn Town.are_quiet(self, reminders: [Reminder], from: Int, until: Int) -> Bool {
   every reminder in reminders { @is_quiet(reminder, from, until) }
 }
