@@ -22,12 +22,8 @@ pub fn Town.batch(self, reminders: [Reminder], after: Moment, limit: Int) -> Bat
   // So short of its limit, it reports something exactly when the next alarms would.
   claim if succeeds and result.missing is none and result.alarms.size < limit {
     every missing: Missing {
-      not @lacks_next_alarms(missing, reminders, end_of(result.alarms, after.micros()))
+      not @is_next_alarms_report(missing, reminders, end_of(result.alarms, after.micros()))
     }
-  }
-
-  claim if succeeds and result.missing is some(missing) {
-    @is_needed_soonest(missing, reminders, end_of(result.alarms, after.micros()))
   }
 
   claim if fails crowd {

@@ -8,10 +8,9 @@ part of town
 // those, and names the one that's needed soonest, or the earliest of several.
 pub fn Town.next_alarms(self, reminders: [Reminder], now: Moment) -> List<Alarm> fails Missing {
   claim if succeeds { @are_next_alarms(result, reminders, now.micros()) }
-  claim if fails missing { @lacks_next_alarms(missing, reminders, now.micros()) }
-  claim if fails missing { @is_needed_soonest(missing, reminders, now.micros()) }
+  claim if fails missing { @is_next_alarms_report(missing, reminders, now.micros()) }
   claim if succeeds {
-    every missing: Missing { not @lacks_next_alarms(missing, reminders, now.micros()) }
+    every missing: Missing { not @is_next_alarms_report(missing, reminders, now.micros()) }
   } by {
     nothing_is_lacking(self, result, reminders, now.micros())
   }
@@ -29,15 +28,14 @@ fn Town.next_alarms_given(self, quiet: [Int?], reminders: [Reminder], now: Momen
     fails Missing {
   proved require @are_quiet_until(quiet, reminders, now.micros() + 1)
   claim if succeeds { @are_next_alarms(result, reminders, now.micros()) }
-  claim if fails missing { @lacks_next_alarms(missing, reminders, now.micros()) }
-  claim if fails missing { @is_needed_soonest(missing, reminders, now.micros()) }
+  claim if fails missing { @is_next_alarms_report(missing, reminders, now.micros()) }
 
   // A reminder that's finished counts as the latest, so it only comes first if they all are.
   some(some(soonest)) = quiet.min_by(end => end else Int.max_value()) else return []
   from = now.micros() + 1
   prove @are_quiet(reminders, from, soonest)
   prove any i in 0..reminders.size { quiet[i] == soonest }
-  prove @is_first_stop(soonest, reminders, from)
+  prove @is_first_waking(soonest, reminders, from)
 
   var found = Findings {}
   for position, reminder in reminders {

@@ -47,8 +47,7 @@ pub fn Town.alarms(self, reminders: [Reminder], from: Moment, until: Moment) -> 
   }
 
   claim if fails missing {
-    @lacks_alarms(missing, reminders, from.micros(), until.micros())
-      and @is_earliest(missing, reminders, from.micros(), until.micros())
+    @is_window_report(missing, reminders, from.micros(), until.micros())
   }
 
   var found = Findings {}
@@ -92,7 +91,7 @@ inline fn Town.search_window(
   until: Instant,
   edit found: Findings,
 ) {
-  claim @adds_findings(found, old found, reminder, from, until)
+  claim succeeds and @adds_findings(found, old found, reminder, from, until)
 
   start = @first_minute_from(from + reminder.before.micros())
   end = @first_minute_from(until + reminder.before.micros())

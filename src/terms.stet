@@ -126,7 +126,7 @@ spec fn Town.is_next(self, event: Event, now: Int) -> Bool {
 }
 
 // Whether this is the first missing date that's still open, and no time is left before it.
-spec fn Town.lacks_next(self, missing: Missing, now: Int) -> Bool {
+spec fn Town.is_countdown_report(self, missing: Missing, now: Int) -> Bool {
   any day: Int {
     reports(missing, day) and not @has(day) and @is_open(day, now) and @is_over_before(day, now)
   }
@@ -186,24 +186,9 @@ spec fn Town.has_dates_for(self, reminder: Reminder, from: Int, until: Int) -> B
   }
 }
 
-// Whether this is a missing date that could have an alarm in the window.
-spec fn Town.lacks_alarms(
-  self,
-  missing: Missing,
-  reminders: [Reminder],
-  from: Int,
-  until: Int,
-) -> Bool {
-  any reminder in reminders {
-    any day: Int {
-      reports(missing, day) and not @has(day) and @could_ring(day, reminder, from, until)
-    }
-  }
-}
-
-// Whether no earlier missing date could have an alarm in the window. If none could at all, the only
-// thing to report is an alarm that's too far off to be a Moment.
-spec fn Town.is_earliest(
+// Whether this is what a window has to report in place of its alarms. That's the earliest missing
+// date that it needs, or if it needs none, that an alarm is too far off to be a Moment.
+spec fn Town.is_window_report(
   self,
   missing: Missing,
   reminders: [Reminder],
@@ -211,19 +196,32 @@ spec fn Town.is_earliest(
   until: Int,
 ) -> Bool {
   (any day: Int {
-    reports(missing, day) and @lacks_first(day, reminders, from, until)
+    reports(missing, day) and @is_earliest_needed(day, reminders, from, until)
   })
     or (missing == :outside_calendar
-      and every day: Int { not @lacks_day(day, reminders, from, until) })
+      and (every reminder in reminders { @has_dates_for(reminder, from, until) })
+      and any reminder in reminders { @rings_too_far(reminder, from, until) })
 }
 
-spec fn Town.lacks_first(self, day: Int, reminders: [Reminder], from: Int, until: Int) -> Bool {
-  @lacks_day(day, reminders, from, until) and every other: Int {
-    if @lacks_day(other, reminders, from, until) { day <= other }
+spec fn Town.is_earliest_needed(
+  self,
+  day: Int,
+  reminders: [Reminder],
+  from: Int,
+  until: Int,
+) -> Bool {
+  @needs_missing_day(day, reminders, from, until) and every other: Int {
+    if @needs_missing_day(other, reminders, from, until) { day <= other }
   }
 }
 
-spec fn Town.lacks_day(self, day: Int, reminders: [Reminder], from: Int, until: Int) -> Bool {
+spec fn Town.needs_missing_day(
+  self,
+  day: Int,
+  reminders: [Reminder],
+  from: Int,
+  until: Int,
+) -> Bool {
   not @has(day) and any reminder in reminders { @could_ring(day, reminder, from, until) }
 }
 
@@ -264,7 +262,7 @@ spec fn Town.are_findings(
   from: Int,
   until: Int,
 ) -> Bool {
-  if found.missing_day is some(day) { return @lacks_first(day, reminders, from, until) }
+  if found.missing_day is some(day) { return @is_earliest_needed(day, reminders, from, until) }
   (every reminder in reminders { @has_dates_for(reminder, from, until) })
     and if found.is_too_far {
       any reminder in reminders { @rings_too_far(reminder, from, until) }
@@ -326,42 +324,35 @@ spec fn Town.is_finished(self, reminder: Reminder, from: Int) -> Bool {
   }
 }
 
-// Whether a missing date could have an alarm as soon as any that's stored, or the next one is too
-// far off to be a Moment.
-spec fn Town.lacks_next_alarms(self, missing: Missing, reminders: [Reminder], now: Int) -> Bool {
+// Whether this is what the next alarms have to report. It's the report of the window that ends
+// just after the first instant at which any reminder wakes.
+spec fn Town.is_next_alarms_report(
+  self,
+  missing: Missing,
+  reminders: [Reminder],
+  now: Int,
+) -> Bool {
   any soonest: Int {
-    @are_quiet(reminders, now + 1, soonest)
-      and (@lacks_alarms(missing, reminders, now + 1, soonest + 1)
-        or (missing == :outside_calendar
-          and not is_moment(soonest)
-          and not @are_quiet(reminders, now + 1, soonest + 1)))
+    @is_first_waking(soonest, reminders, now + 1)
+      and @is_window_report(missing, reminders, now + 1, soonest + 1)
   }
 }
 
-// Whether this is the earliest date that's missing for the window which ends as soon as any
-// reminder rings or needs a missing date.
-spec fn Town.is_needed_soonest(self, missing: Missing, reminders: [Reminder], now: Int) -> Bool {
-  any soonest: Int {
-    @is_first_stop(soonest, reminders, now + 1)
-      and @is_earliest(missing, reminders, now + 1, soonest + 1)
-  }
+spec fn Town.is_first_waking(self, at: Int, reminders: [Reminder], from: Int) -> Bool {
+  from <= at
+    and (any reminder in reminders { @wakes_at(reminder, at) })
+    and every reminder in reminders { @sleeps_through(reminder, from, at) }
 }
 
-spec fn Town.is_first_stop(self, stop: Int, reminders: [Reminder], from: Int) -> Bool {
-  from <= stop
-    and (any reminder in reminders { @stops_at(reminder, stop) })
-    and every reminder in reminders { @has_no_stop(reminder, from, stop) }
-}
-
-spec fn Town.has_no_stop(self, reminder: Reminder, from: Int, until: Int) -> Bool {
+spec fn Town.sleeps_through(self, reminder: Reminder, from: Int, until: Int) -> Bool {
   every instant: Int {
-    if from <= instant < until { not @stops_at(reminder, instant) }
+    if from <= instant < until { not @wakes_at(reminder, instant) }
   }
 }
 
-// Whether a reminder rings at this instant, or could for a missing date, with no alarm still to
-// come for an earlier one.
-spec fn Town.stops_at(self, reminder: Reminder, instant: Int) -> Bool {
+// A reminder *wakes* at an instant if it rings then, or could for a missing date, with no alarm
+// still to come for an earlier one.
+spec fn Town.wakes_at(self, reminder: Reminder, instant: Int) -> Bool {
   not @is_quiet(reminder, instant, instant + 1) or any day: Int {
     not @has(day)
       and @could_ring(day, reminder, instant, instant + 1)
@@ -398,7 +389,7 @@ spec fn Town.stops_rightly(
 ) -> Bool {
   (end, room) = (end_of(batch.alarms, after), limit - batch.alarms.size)
   if room <= 0 { return batch.missing is none }
-  if batch.missing is some(missing) { return @lacks_next_alarms(missing, reminders, end) }
+  if batch.missing is some(missing) { return @is_next_alarms_report(missing, reminders, end) }
   (every reminder in reminders { @is_finished(reminder, end + 1) })
     or (not batch.alarms.is_empty()
       and any next: List<Alarm> { next.size > room and @are_next_alarms(next, reminders, end) })
@@ -427,8 +418,8 @@ spec fn Town.is_quiet_until(self, end: Int?, reminder: Reminder, from: Int) -> B
     and @is_quiet(reminder, from, until)
     and @has_dates_for(reminder, from, until - 60_000_000 * @reach.overlap())
     and not (@is_quiet(reminder, from, until + 1) and @has_dates_for(reminder, from, until + 1))
-    and @has_no_stop(reminder, from, until)
-    and @stops_at(reminder, until)
+    and @sleeps_through(reminder, from, until)
+    and @wakes_at(reminder, until)
 }
 
 // Whether this is the possible minute of the first day that has one. With none, no day has one,

@@ -51,30 +51,36 @@ proof fn stays_quiet(town: Town, end: Int?, reminder: Reminder, from: Int, later
 // If the next alarms can be given, there's nothing missing to report in their place.
 proof fn nothing_is_lacking(town: Town, next: [Alarm], reminders: [Reminder], now: Int) {
   require town.are_next_alarms(next, reminders, now)
-  claim every missing: Missing { not town.lacks_next_alarms(missing, reminders, now) }
+  claim every missing: Missing { not town.is_next_alarms_report(missing, reminders, now) }
 
   first = next.first() else return
   prove next.count_of(first) > 0
+
+  // That alarm's reminder wakes for it, so the window that's reported on ends no later.
+  prove reminders.has(first.reminder) and town.wakes_at(first.reminder, first.at.micros())
+  prove every soonest: Int {
+    if town.is_first_waking(soonest, reminders, now + 1) { soonest <= first.at.micros() }
+  }
 }
 
-// Lists with the same reminders stop at the same instant, and so need the same date soonest.
+// Lists with the same reminders wake at the same instant, and so need the same date soonest.
 pub proof fn need_one_date(town: Town, reminders: [Reminder], reordered: [Reminder], now: Int) {
   require every reminder in reminders { reordered.has(reminder) }
   require every reminder in reordered { reminders.has(reminder) }
   claim every one: Missing {
     every other: Missing {
-      if town.is_needed_soonest(one, reminders, now)
-          and town.is_needed_soonest(other, reordered, now) {
+      if town.is_next_alarms_report(one, reminders, now)
+          and town.is_next_alarms_report(other, reordered, now) {
         one == other
       }
     }
   }
 
-  prove every stop: Int {
+  prove every waking: Int {
     every other: Int {
-      if town.is_first_stop(stop, reminders, now + 1)
-          and town.is_first_stop(other, reordered, now + 1) {
-        stop == other
+      if town.is_first_waking(waking, reminders, now + 1)
+          and town.is_first_waking(other, reordered, now + 1) {
+        waking == other
       }
     }
   }

@@ -11,7 +11,7 @@ pub data Countdown { event: Event, remaining: Duration }
 // missing date before it comes to such a time.
 pub inline fn Town.next(self, now: Moment) -> Event fails Missing {
   claim if succeeds { @is_next(result, now.micros()) }
-  claim if fails missing { @lacks_next(missing, now.micros()) }
+  claim if fails missing { @is_countdown_report(missing, now.micros()) }
 
   @next_in_stretch(now) else @search_next(now)
 }
@@ -19,7 +19,7 @@ pub inline fn Town.next(self, now: Moment) -> Event fails Missing {
 // Returns what `next` does, and how long there is to wait for it.
 pub inline fn Town.countdown(self, now: Moment) -> Countdown fails Missing {
   claim if succeeds { @is_next(result.event, now.micros()) }
-  claim if fails missing { @lacks_next(missing, now.micros()) }
+  claim if fails missing { @is_countdown_report(missing, now.micros()) }
   claim if succeeds {
     result.remaining > 0s and now + result.remaining == result.event.at
   }
@@ -30,7 +30,7 @@ pub inline fn Town.countdown(self, now: Moment) -> Countdown fails Missing {
 
 fn Town.search_next(self, now: Moment) -> Event fails Missing {
   claim if succeeds { @is_next(result, now.micros()) }
-  claim if fails missing { @lacks_next(missing, now.micros()) }
+  claim if fails missing { @is_countdown_report(missing, now.micros()) }
 
   present = @local_minute(now)
   start = present + 1
