@@ -1,5 +1,5 @@
 // The rules as an app meets them, stated with the package's own calls. They use none of the terms
-// in src/terms.stet, so a slip in one of those would show here. This file is only here for its
+// in src/terms/, so a slip in one of those would show here. This file is only here for its
 // proofs.
 
 import time { Date }

@@ -1,14 +1,10 @@
 // One town's timetable, by date.
 
-part terms
-part town_lemmas
-part upcoming
-part reminders
-part next_alarms
-part batch
-part reminder_check
-part stretch
-part town_bytes
+part upcoming, reminders, next_alarms, batch, reminder_check, stretch, town_bytes
+
+// What the claims are stated in, and the lemmas for their proofs.
+part terms/times, terms/changes, terms/countdown, terms/windows, terms/next_alarms, terms/batches
+part terms/check, terms/search, town_lemmas
 
 import bytes { Bytes }
 import time { Date, DayNumber }

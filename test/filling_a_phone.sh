@@ -4,9 +4,8 @@ set -eu
 
 app=$(mktemp -d)
 trap 'rm -rf "$app"' EXIT
-mkdir "$app/src" "$app/phone"
-cp jadwal.stet package.stet "$app"
-cp src/*.stet "$app/src"
+mkdir "$app/phone"
+cp -r jadwal.stet package.stet src "$app"
 cp tests/fortnight.tests tests/helpers.tests "$app/phone"
 sed -n '/^\*\*To fill a phone/,/^```$/p' README.md \
   | sed '1,/^```stet$/d; $d; s|local/jadwal|jadwal|' > "$app/phone/phone.stet"
