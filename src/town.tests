@@ -1,6 +1,6 @@
 // A quick path that always gave up would meet its claims, so these see that each one answers.
 
-fn day_of(number: Int) -> Schedule {
+fn five_prayers_on(number: Int) -> Schedule {
   Schedule {
     date: Date.from_day_number(number),
     subuh: ClockTime(4, 23),
@@ -13,7 +13,7 @@ fn day_of(number: Int) -> Schedule {
 
 test "an ordinary town takes the quick paths, at every minute up to its last date" {
   first = each(almanac.first_day, 20_819, almanac.first_day + almanac.days - 3)
-  var town = Town("Ambon", :wit, List.filled_by(3, day => day_of(first + day)))
+  var town = Town("Ambon", :wit, List.filled_by(3, day => five_prayers_on(first + day)))
   town.adjust(Adjustments { subuh: -2, maghrib: 3 })
   reminders = [Reminder { prayer: :subuh }, Reminder { prayer: :isya }]
   for minute in 0..2 * minutes_per_day {

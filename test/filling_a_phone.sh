@@ -16,8 +16,8 @@ import jadwal { Adjustments, ClockTime, Prayer, Schedule, Zone }
 import random
 import system { FakeStdout }
 import time
-import ./fortnight { day_of, jakarta }
-import ./helpers { wib }
+import ./fortnight { jakarta }
+import ./helpers { usual_day, wib }
 
 data App {
   town: Town,
@@ -78,7 +78,7 @@ test "after maghrib is adjusted, only its new time rings" {
 // It stands for another town, or for the same one after a correction.
 fn random_town(edit rng: random.Rng) -> Town {
   days = List.filled_by(10 + rng.below(30), day => Schedule {
-    ..day_of(day),
+    ..usual_day(day),
     isya: ClockTime { since_midnight: 1160 + rng.below(20) },
   })
 

@@ -3,7 +3,7 @@
 import bytes { Bytes }
 import codec
 import jadwal { Alarm, Reminder, Town }
-import ./helpers { ordinary_day, wib }
+import ./helpers { usual_day, wib }
 
 const usual = [Reminder { prayer: :subuh }, Reminder { prayer: :isya, before: 5m }]
 
@@ -13,7 +13,7 @@ Settings is Bytes
 
 test "reminders can be constants and keys, and can be printed" {
   alarms =
-    Town("Jakarta", :wib, [ordinary_day(1)]).alarms(usual, wib(1, "00:00:00"), wib(1, "23:00:00"))
+    Town("Jakarta", :wib, [usual_day(1)]).alarms(usual, wib(1, "00:00:00"), wib(1, "23:00:00"))
   expect Set.of(alarms.map(alarm => alarm.reminder)) == Set.of(usual)
   expect Set<Alarm>.of(alarms).size == 2
   expect "{alarms[0]}".contains("Reminder \{ prayer: subuh, before: 0s }")

@@ -2,8 +2,8 @@
 
 import jadwal { Adjustments, Batch, ChosenDays, LimitTooSmall, Prayer, Reminder, Schedule, Town }
 import time { Date }
-import ./fortnight { day_of, jakarta, rings }
-import ./helpers { january, wib }
+import ./fortnight { jakarta, rings }
+import ./helpers { january, usual_day, wib }
 
 const maghrib = Reminder { prayer: :maghrib }
 
@@ -112,7 +112,7 @@ test "a missing date holds back other reminders' alarms, once a time past midnig
 
 test "a batch says so when it runs off the calendar" {
   last = Date { year: 9999, month: 12, day: 31 }
-  town = Town("Jakarta", :wib, [Schedule { ..day_of(1), date: last }])
+  town = Town("Jakarta", :wib, [Schedule { ..usual_day(1), date: last }])
   batch = town.batch([maghrib], last.start_of_day(), 64)
   expect batch.alarms.size == 1 and batch.missing == :outside_calendar
 

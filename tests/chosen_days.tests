@@ -2,8 +2,8 @@
 
 import jadwal { Adjustments, ChosenDays, Reminder, ReminderCheck, Schedule, Town }
 import time { Date }
-import ./fortnight { day_of, jakarta, rings }
-import ./helpers { january, wib }
+import ./fortnight { jakarta, rings }
+import ./helpers { january, usual_day, wib }
 
 fn date_in_2027(month: Int, day: Int) -> Date {
   Date.of(2027, month, day) else panic("that's a date")
@@ -98,7 +98,7 @@ test "a reminder that hasn't begun, or is over, doesn't hide another's alarms" {
 }
 
 test "with only Ramadan's timetable, sahur rings from the evening before until it's over" {
-  town = Town("Jakarta", :wib, List.filled_by(30, day => day_of(39 + day)))
+  town = Town("Jakarta", :wib, List.filled_by(30, day => usual_day(39 + day)))
   var now = wib(38, "20:00:00")
   for day in 39..69 {
     expect rings(town.next_alarms([sahur_in_ramadan()], now))
@@ -111,7 +111,7 @@ test "with only Ramadan's timetable, sahur rings from the evening before until i
 
 test "a reminder with no last date isn't over when the calendar is" {
   last = Date { year: 9999, month: 12, day: 31 }
-  town = Town("Jakarta", :wib, [Schedule { ..day_of(1), date: last }])
+  town = Town("Jakarta", :wib, [Schedule { ..usual_day(1), date: last }])
   [alarm] = town.next_alarms([jumat], last.start_of_day()) else panic("that's a Friday")
   expect town.next_alarms([jumat], alarm.at) fails :outside_calendar
   expect town.next_alarms([Reminder { ..jumat, days: ChosenDays(last: last) }], alarm.at).is_empty()

@@ -2,28 +2,14 @@
 
 import jadwal { Alarm, Schedule, Timetable, Town }
 import time { Date }
-import ./helpers { clock, january }
-
-pub fn day_of(day: Int) -> Schedule {
-  Schedule {
-    date: january(day),
-    imsak: clock("04:09"),
-    subuh: clock("04:19"),
-    terbit: clock("05:38"),
-    dhuha: clock("06:08"),
-    dzuhur: clock("12:00"),
-    ashar: clock("15:26"),
-    maghrib: clock("18:14"),
-    isya: clock("19:29"),
-  }
-}
+import ./helpers { usual_day }
 
 // From Friday 2027-01-01 to Thursday 2027-01-14.
 pub fn jakarta(missing: [Int] = [], without_imsak: [Int] = []) -> Town {
   var schedules = List<Schedule>()
   for day in 1..=14 {
     if missing.has(day) { continue }
-    var schedule = day_of(day)
+    var schedule = usual_day(day)
     if without_imsak.has(day) { schedule.imsak = none }
     schedules.push(schedule)
   }

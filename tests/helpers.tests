@@ -7,21 +7,22 @@ pub fn january(day: Int) -> Date {
 
 pub fn clock(text: Str) -> ClockTime { ClockTime.read(text) else panic("that's a time") }
 
-pub fn ordinary_day(day: Int) -> Schedule {
+// The times that most tests start from.
+pub fn usual_day(day: Int) -> Schedule {
   Schedule {
     date: january(day),
-    imsak: clock("04:13"),
-    subuh: clock("04:23"),
-    terbit: clock("05:42"),
-    dhuha: clock("06:12"),
-    dzuhur: clock("12:03"),
-    ashar: clock("15:29"),
-    maghrib: clock("18:17"),
-    isya: clock("19:31"),
+    imsak: clock("04:09"),
+    subuh: clock("04:19"),
+    terbit: clock("05:38"),
+    dhuha: clock("06:08"),
+    dzuhur: clock("12:00"),
+    ashar: clock("15:26"),
+    maghrib: clock("18:14"),
+    isya: clock("19:29"),
   }
 }
 
-// The moment at which clocks in Jakarta show a time such as 04:13:00.
+// The moment at which clocks in Jakarta show a time such as 04:09:00.
 pub fn wib(day: Int, text: Str) -> Moment {
   time.parse("{january(day)}T{text}+07:00") else panic("that's a moment")
 }

@@ -4,7 +4,7 @@
 
 import jadwal { Adjustments, ClockTime, Missing, Prayer, Refused, Schedule, Timetable, Zone }
 import random
-import ./helpers { ordinary_day }
+import ./helpers { usual_day }
 import ./plain { PlainTown }
 import ./spellings { as_imported, cell, respelled }
 
@@ -70,9 +70,9 @@ fn random_listing(edit rng: random.Rng) -> Listing {
     day = first + step * i
     late = if rng.below(25) == 0 { [100, 280, 540][rng.below(3)] } else { 0 }
     Schedule {
-      ..ordinary_day(day),
-      imsak: if day % 17 == 0 { none } else { ordinary_day(day).imsak },
-      isya: ClockTime { since_midnight: 1171 + day + delay + late },
+      ..usual_day(day),
+      imsak: if day % 17 == 0 { none } else { usual_day(day).imsak },
+      isya: ClockTime { since_midnight: 1169 + day + delay + late },
     }
   })
 

@@ -5,7 +5,7 @@
 import csv
 import jadwal { ClockTime, Prayer, Schedule, Timetable }
 import random
-import ./helpers { ordinary_day }
+import ./helpers { usual_day }
 
 fn pick<T: Copy>(edit rng: random.Rng, choices: [T]) -> T { choices[rng.below(choices.size)] }
 
@@ -18,9 +18,9 @@ data Sheet { town: Text, days: List<Schedule>, columns: List<Column>, separator:
 fn random_sheet(edit rng: random.Rng) -> Sheet {
   town = pick(edit rng, ["Jakarta", "Bogor, Kota"])
   days = List.filled_by(pick(edit rng, [0, 0, 1, 1, 2, 30]), day => Schedule {
-    ..ordinary_day(day),
-    dhuha: if day % 7 == 1 { none } else { ordinary_day(day).dhuha },
-    isya: ClockTime { since_midnight: 1171 + rng.below(60) },
+    ..usual_day(day),
+    dhuha: if day % 7 == 1 { none } else { usual_day(day).dhuha },
+    isya: ClockTime { since_midnight: 1169 + rng.below(60) },
   })
 
   var columns: List<Column> = [

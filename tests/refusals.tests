@@ -1,8 +1,8 @@
 // Whether a refused import is put down to the town's adjustments, or to what was published.
 
 import jadwal { Adjustments, Prayer, Refused, Schedule, Timetable }
-import ./fortnight { day_of, jakarta, stored }
-import ./helpers { clock, january }
+import ./fortnight { jakarta, stored }
+import ./helpers { clock, january, usual_day }
 
 // Subuh is where an imsak would be, if Jakarta had one.
 fn with_early_subuh() -> Timetable {
@@ -32,9 +32,10 @@ fn blames_early_subuh(refused: Refused) -> Bool {
 
 test "a good sheet isn't blamed for an adjustment, and is imported once that's changed" {
   var timetable = with_early_subuh()
-  sheet = sheet_of([("Bogor", day_of(2)), ("Jakarta", day_of(2))])
+  sheet = sheet_of([("Bogor", usual_day(2)), ("Jakarta", usual_day(2))])
   expect timetable.add_csv(sheet) fails Refused(refused) and blames_early_subuh(refused)
-  expect timetable.add("JAKARTA", :wib, [day_of(2)]) fails refused and blames_early_subuh(refused)
+  expect timetable.add("JAKARTA", :wib, [usual_day(2)]) fails refused
+    and blames_early_subuh(refused)
   expect timetable.to_bytes() == with_early_subuh().to_bytes()
 
   timetable.adjust("Jakarta", Adjustments {})
@@ -46,8 +47,8 @@ test "a good sheet isn't blamed for an adjustment, and is imported once that's c
 
 test "a faulty sheet is blamed, even if an adjustment doesn't fit an earlier date" {
   var timetable = with_early_subuh()
-  faulty = Schedule { ..day_of(3), ashar: clock("12:00") }
-  sheet = sheet_of([("Jakarta", day_of(2)), ("Jakarta", faulty)])
+  faulty = Schedule { ..usual_day(3), ashar: clock("12:00") }
+  sheet = sheet_of([("Jakarta", usual_day(2)), ("Jakarta", faulty)])
   expect timetable.add_csv(sheet) fails Refused(refused)
     and refused.reason == :out_of_order(january(3), :ashar)
     and refused.text() == "Jakarta: ashar on 2027-01-03 wouldn't be after the time before it"

@@ -1,8 +1,23 @@
 import codec
 import crc
 import jadwal { Adjustments, Prayer, Schedule, Timetable }
-import ./helpers { clock, january, ordinary_day, wib }
+import ./helpers { clock, january, usual_day, wib }
 import ./plain { PlainTown }
+
+// The first version's bytes, below, hold these times, so they can't follow `usual_day`.
+fn saved_day(day: Int) -> Schedule {
+  Schedule {
+    date: january(day),
+    imsak: clock("04:13"),
+    subuh: clock("04:23"),
+    terbit: clock("05:42"),
+    dhuha: clock("06:12"),
+    dzuhur: clock("12:03"),
+    ashar: clock("15:29"),
+    maghrib: clock("18:17"),
+    isya: clock("19:31"),
+  }
+}
 
 // It has a gap, an unpublished time, a wide day, an adjustment across midnight and an empty town.
 fn sample() -> Timetable {
@@ -15,9 +30,9 @@ fn sample() -> Timetable {
 
 fn sample_days() -> List<Schedule> {
   [
-    ordinary_day(1),
-    Schedule { ..ordinary_day(2), isya: clock("23:55") },
-    Schedule { ..ordinary_day(9), imsak: none },
+    saved_day(1),
+    Schedule { ..saved_day(2), isya: clock("23:55") },
+    Schedule { ..saved_day(9), imsak: none },
   ]
 }
 
@@ -49,7 +64,7 @@ test "the first version's bytes still open, and are still what's written" {
   )
   timetable = Timetable.from_bytes(ordinary)
   expect timetable.town("Ambon").schedule(january(2))
-    == Schedule { ..ordinary_day(2), terbit: clock("05:40"), isya: clock("19:32") }
+    == Schedule { ..saved_day(2), terbit: clock("05:40"), isya: clock("19:32") }
   expect timetable.to_bytes() == ordinary
 }
 
@@ -90,7 +105,7 @@ test "changed bytes with a right checksum are refused, or still keep the rules" 
 test "each ordinary day adds eight bytes" {
   sizes = [365, 730].map(days => {
     var timetable = Timetable()
-    timetable.add("Jakarta", :wib, List.filled_by(days, day => ordinary_day(day)))
+    timetable.add("Jakarta", :wib, List.filled_by(days, day => usual_day(day)))
     timetable.to_bytes().size
   })
 

@@ -1,9 +1,9 @@
 import csv
 import jadwal { Refused, Schedule, Timetable }
-import ./helpers { january, ordinary_day }
+import ./helpers { january, usual_day }
 
 const header = "town,zone,date,imsak,subuh,terbit,dhuha,dzuhur,ashar,maghrib,isya\n"
-const times = "04:13,04:23,05:42,06:12,12:03,15:29,18:17,19:31\n"
+const times = "04:09,04:19,05:38,06:08,12:00,15:26,18:14,19:29\n"
 
 test "a town's rows needn't be together" {
   var timetable = Timetable()
@@ -13,7 +13,7 @@ test "a town's rows needn't be together" {
   expect timetable.town_names() == ["Jakarta", "Ambon"]
   expect timetable.town("Ambon").zone == :wit
   for day in 1..=2 {
-    expect timetable.town("Jakarta").published(january(day)) == ordinary_day(day)
+    expect timetable.town("Jakarta").published(january(day)) == usual_day(day)
   }
 }
 
@@ -21,17 +21,17 @@ test "an Indonesian spreadsheet's export is read" {
   var timetable = Timetable()
   timetable.add_csv(
     "\u{feff}No;Date;Town;Zone;Imsak;Subuh;Terbit;Duha;Zuhur;Asar;Magrib;Isya\r\n"
-      + "1;2027-01-01; Jakarta ;WIB;;4.23;05.42; ;12.03;15.29;18.17;19.31.00\r\n;;;;;;;;;;;\r\n"
+      + "1;2027-01-01; Jakarta ;WIB;;4.19;05.38; ;12.00;15.26;18.14;19.29.00\r\n;;;;;;;;;;;\r\n"
   )
 
   expect timetable.town("Jakarta").published(january(1))
-    == Schedule { ..ordinary_day(1), imsak: none, dhuha: none }
+    == Schedule { ..usual_day(1), imsak: none, dhuha: none }
 }
 
 test "a bad cell is reported with its line and column" {
   (good, bad, column) = each(
-    ("18:17", "", "maghrib"),
-    ("04:13", "04:13:30", "imsak"),
+    ("18:14", "", "maghrib"),
+    ("04:09", "04:09:30", "imsak"),
     ("WIB", "UTC", "zone"),
     ("01-02", "02-29", "date"),
     ("Jakarta", " ", "town"),
@@ -68,8 +68,8 @@ test "a lone row or an error page isn't taken for a sheet with no rows" {
 test "one refused town keeps the whole file out" {
   row = each(
     "Jakarta,WIT,2027-01-02,{times}",
-    "Jakarta,WIB,2027-01-01,{times.replace("18:17", "18:18")}",
-    "Jakarta,WIB,2027-01-02,{times.replace("19:31", "07:31")}",
+    "Jakarta,WIB,2027-01-01,{times.replace("18:14", "18:15")}",
+    "Jakarta,WIB,2027-01-02,{times.replace("19:29", "07:29")}",
   )
 
   var timetable = Timetable()
@@ -82,7 +82,7 @@ test "one refused town keeps the whole file out" {
 test "a quoted name may hold the separator" {
   var timetable = Timetable()
   timetable.add_csv("{header}\"Bogor, Kota\",WIB,2027-01-01,{times}")
-  expect timetable.town("Bogor, Kota").published(january(1)) == ordinary_day(1)
+  expect timetable.town("Bogor, Kota").published(january(1)) == usual_day(1)
 }
 
 test "the commas in a note don't hide a sheet's semicolons" {
@@ -90,7 +90,7 @@ test "the commas in a note don't hide a sheet's semicolons" {
   row = "Jakarta,WIB,2027-01-01,{times}".replace(",", ";")
   var timetable = Timetable()
   timetable.add_csv("Hari, Tanggal;Ket;{header.replace(",", ";")}Jumat, 1 Jan;{note};{row}")
-  expect timetable.town("Jakarta").published(january(1)) == ordinary_day(1)
+  expect timetable.town("Jakarta").published(january(1)) == usual_day(1)
 }
 
 test "a time that has two columns is refused, and neither is chosen" {
@@ -103,7 +103,7 @@ test "columns that are ignored may share a heading" {
   others = each("Ket,Ket,", "No,NO,", " , ,")
   var timetable = Timetable()
   timetable.add_csv("{others}{header}1,2,Jakarta,WIB,2027-01-01,{times}")
-  expect timetable.town("Jakarta").published(january(1)) == ordinary_day(1)
+  expect timetable.town("Jakarta").published(january(1)) == usual_day(1)
 }
 
 test "a sheet that's cut off partway through a row adds nothing" {

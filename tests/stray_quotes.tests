@@ -3,13 +3,13 @@
 import csv
 import jadwal { ClockTime, Prayer, Timetable }
 import random
-import ./fortnight { day_of, jakarta, stored }
-import ./helpers { clock, january }
+import ./fortnight { jakarta, stored }
+import ./helpers { clock, january, usual_day }
 
 // The usual times, and a minute later on each day after the first.
 fn times_on(day: Int) -> List<Text> {
   Prayer.all
-    .filter_map(prayer => day_of(day).get(prayer))
+    .filter_map(prayer => usual_day(day).get(prayer))
     .map(usual => ClockTime { since_midnight: usual.since_midnight + day - 1 }.text())
 }
 

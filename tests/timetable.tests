@@ -1,10 +1,10 @@
 import jadwal { Adjustments, ClockTime, Missing, Refused, Schedule, Timetable }
-import ./helpers { clock, january, ordinary_day }
+import ./helpers { clock, january, usual_day }
 
 fn two_towns() -> Timetable {
   var timetable = Timetable()
-  timetable.add("Kota Bogor", :wib, [ordinary_day(1), ordinary_day(2)])
-  timetable.add("Ambon", :wit, [ordinary_day(1)])
+  timetable.add("Kota Bogor", :wib, [usual_day(1), usual_day(2)])
+  timetable.add("Ambon", :wit, [usual_day(1)])
   timetable.adjust("Kota Bogor", Adjustments { maghrib: 5 })
   timetable
 }
@@ -20,30 +20,29 @@ test "a town is found in any case, but never by a similar name" {
 
 test "an adjustment applies only to its own town" {
   timetable = two_towns()
-  expect timetable.town("Kota Bogor").schedule(january(1)).maghrib == clock("18:22")
-  expect timetable.town("Ambon").schedule(january(1)) == ordinary_day(1)
+  expect timetable.town("Kota Bogor").schedule(january(1)).maghrib == clock("18:19")
+  expect timetable.town("Ambon").schedule(january(1)) == usual_day(1)
 }
 
 test "a later edition corrects and extends a town, which keeps its adjustments" {
   var timetable = two_towns()
-  corrected = Schedule { ..ordinary_day(2), maghrib: clock("18:10") }
-  timetable.add("kota bogor", :wib, [ordinary_day(3), corrected])
+  corrected = Schedule { ..usual_day(2), maghrib: clock("18:10") }
+  timetable.add("kota bogor", :wib, [usual_day(3), corrected])
   town = timetable.town("Kota Bogor")
-  expect town.dates().map(date => town.published(date))
-    == [ordinary_day(1), corrected, ordinary_day(3)]
+  expect town.dates().map(date => town.published(date)) == [usual_day(1), corrected, usual_day(3)]
   expect town.schedule(january(2)).maghrib == clock("18:15")
   expect timetable.town_names() == ["Kota Bogor", "Ambon"]
 }
 
 test "an edition is refused if the town's adjustments or zone don't fit it" {
   var timetable = two_towns()
-  tight = Schedule { ..ordinary_day(3), isya: clock("18:20") }
+  tight = Schedule { ..usual_day(3), isya: clock("18:17") }
   expect timetable.add("Kota Bogor", :wib, [tight]) fails Refused {
     reason: :conflicting_adjustments(_, :isya),
     ..,
   }
 
-  expect timetable.add("Kota Bogor", :wit, [ordinary_day(3)]) fails Refused {
+  expect timetable.add("Kota Bogor", :wit, [usual_day(3)]) fails Refused {
     reason: :conflicting_zones,
     ..,
   }
@@ -68,8 +67,8 @@ test "editions add up to the latest schedule for each date" (editions: List<List
       ((day, delay)) => (
         Int(day % 12),
         Schedule {
-          ..ordinary_day(day % 12),
-          isya: ClockTime { since_midnight: 1171 + Int(delay) / 2 },
+          ..usual_day(day % 12),
+          isya: ClockTime { since_midnight: 1169 + Int(delay) / 2 },
         },
       ),
     )

@@ -4,7 +4,7 @@ import codec
 import csv
 import jadwal { Adjustments, Missing, Refused, Schedule, Timetable }
 import random
-import ./helpers { clock, january, ordinary_day, wib }
+import ./helpers { clock, january, usual_day, wib }
 import ./spellings { as_imported, cell, invisibles, respelled, spaces }
 
 const header = "town,zone,date,imsak,subuh,terbit,dhuha,dzuhur,ashar,maghrib,isya\n"
@@ -150,7 +150,7 @@ test "every day reaches its own town and no other, however they're spelled" (see
       if is_sheet {
         rows.add(row(cell(name), day))
       } else {
-        timetable.add(name, :wib, [ordinary_day(day)])
+        timetable.add(name, :wib, [usual_day(day)])
       }
 
       day += 1

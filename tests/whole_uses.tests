@@ -3,8 +3,8 @@
 import jadwal {
   Adjustments, ChosenDays, Prayer, Refused, Reminder, Schedule, Timetable, Town, Zone,
 }
-import ./fortnight { day_of, jakarta, rings, stored }
-import ./helpers { clock, january, wib }
+import ./fortnight { jakarta, rings, stored }
+import ./helpers { clock, january, usual_day, wib }
 
 fn sheet_of(rows: [(Str, Schedule)], zone: Zone = :wib) -> Text {
   var text = "town,zone,date,imsak,subuh,terbit,dhuha,dzuhur,ashar,maghrib,isya\n"
@@ -18,10 +18,10 @@ fn sheet_of(rows: [(Str, Schedule)], zone: Zone = :wib) -> Text {
 
 test "a town that's removed and imported again keeps nothing of what it was" {
   var timetable = stored(jakarta())
-  timetable.add("Bogor", :wib, [day_of(1)])
+  timetable.add("Bogor", :wib, [usual_day(1)])
   timetable.adjust("Jakarta", Adjustments { maghrib: 3 })
   timetable.remove("Jakarta")
-  timetable.add_csv(sheet_of([("JAKARTA", day_of(2))], :wita))
+  timetable.add_csv(sheet_of([("JAKARTA", usual_day(2))], :wita))
   expect timetable.town_names() == ["Bogor", "JAKARTA"]
 
   town = timetable.town("JAKARTA")
@@ -32,7 +32,7 @@ test "a town that's removed and imported again keeps nothing of what it was" {
 test "a sheet that two towns would refuse is refused for the first" {
   var timetable = stored(jakarta(without_imsak: List.filled_by(14, day => day + 1)))
   timetable.adjust("Jakarta", Adjustments { subuh: -10 })
-  (good, faulty) = (day_of(2), Schedule { ..day_of(2), ashar: clock("12:00") })
+  (good, faulty) = (usual_day(2), Schedule { ..usual_day(2), ashar: clock("12:00") })
 
   expect timetable.add_csv(sheet_of([("Jakarta", good), ("Bogor", faulty)])) fails Refused(refused)
     and refused == Refused { town: "Jakarta", reason: :conflicting_adjustments(january(2), :subuh) }
@@ -46,7 +46,7 @@ test "an isya that's adjusted past midnight only clashes with the very next date
   timetable.adjust("Jakarta", Adjustments { isya: 519 })
   expect timetable.town("Jakarta").schedule(january(14)).isya == clock("04:08+1")
 
-  early = Schedule { ..day_of(15), imsak: clock("04:08") }
+  early = Schedule { ..usual_day(15), imsak: clock("04:08") }
   expect timetable.add_csv(sheet_of([("Jakarta", early)])) fails Refused(refused)
     and refused.reason == :conflicting_adjustments(january(15), :imsak)
     and refused.town == "Jakarta"
@@ -63,7 +63,7 @@ test "a batch that stopped for a missing date goes on once that's imported" {
   expect first.alarms.map(alarm => alarm.at) == [wib(4, "04:19:00"), wib(4, "12:00:00")]
   expect first.missing == :date(january(6))
 
-  timetable.add_csv(sheet_of([("Jakarta", day_of(6))]))
+  timetable.add_csv(sheet_of([("Jakarta", usual_day(6))]))
   second = timetable.town("Jakarta").batch(reminders, wib(4, "12:00:00"), 3)
   expect second.alarms.map(alarm => alarm.at)
     == [wib(5, "04:19:00"), wib(5, "12:00:00"), wib(6, "04:19:00")]
@@ -71,7 +71,7 @@ test "a batch that stopped for a missing date goes on once that's imported" {
 }
 
 test "a town in another zone has its own Friday, and its own last minute" {
-  town = Town("Jayapura", :wit, List.filled_by(14, day => day_of(day + 1)))
+  town = Town("Jayapura", :wit, List.filled_by(14, day => usual_day(day + 1)))
   fridays = Reminder { prayer: :subuh, days: ChosenDays(weekdays: [:friday]) }
   expect rings(town.next_alarms([fridays], wib(7, "23:00:00")))
     == [(wib(8, "02:19:00"), january(8))]
@@ -97,7 +97,7 @@ fn a_minute_later(day: Int) -> Schedule {
 
 test "a second sheet for a name replaces the dates that it shares with the first" {
   var timetable = Timetable()
-  timetable.add_csv(sheet_of([("Bogor", day_of(1)), ("Bogor", day_of(2))]))
+  timetable.add_csv(sheet_of([("Bogor", usual_day(1)), ("Bogor", usual_day(2))]))
   timetable.add_csv(sheet_of([("Bogor", a_minute_later(2)), ("Bogor", a_minute_later(3))]))
   expect timetable.town_names() == ["Bogor"]
 
