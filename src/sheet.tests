@@ -1,8 +1,7 @@
 // Compares the scanner with lib/csv's reader, on sheets in many styles and with random damage.
 
 import random
-
-fn pick<T: Copy>(edit rng: random.Rng, choices: [T]) -> T { choices[rng.below(choices.size)] }
+import ./test_basics { heading, pick }
 
 data Style { separator: Text, ending: Text, quote: Text, colon: Text, seconds: Text, digits: Int }
 
@@ -95,11 +94,8 @@ test "a damaged sheet is never scanned as anything but what it's read as" (seed:
 
 test "no byte of a row that's read by a pattern goes unchecked" {
   set_time_limit(120s)
-  (heading, row) = each(
-    (
-      "town,zone,date,imsak,subuh,terbit,dhuha,dzuhur,ashar,maghrib,isya\n",
-      "Kota 1,WIB,2027-02-DD,04:13,04:23,05:42,06:12,12:03,15:29,18:17,20:31\n",
-    ),
+  (top, row) = each(
+    (heading, "Kota 1,WIB,2027-02-DD,04:13,04:23,05:42,06:12,12:03,15:29,18:17,20:31\n"),
     (
       "no;subuh;isya;date;imsak;terbit;dhuha;dzuhur;ashar;maghrib;zone;town\r\n",
       "DD;4.23;20.31.00;2028-02-DD;; 5.42;;12.03;15.29;18.17;WIT;\"Kota 1\"\r\n",
@@ -107,9 +103,9 @@ test "no byte of a row that's read by a pattern goes unchecked" {
   )
 
   // The blank lines at the end leave the margin that a pattern needs.
-  text = "{heading}{row.replace("DD", "01")}{row.replace("DD", "20")}{"\n".repeat(margin)}"
+  text = "{top}{row.replace("DD", "01")}{row.replace("DD", "20")}{"\n".repeat(margin)}"
   expect scan_listings(text) is some(listings) and listings == plain_listings(text)
-  for at in heading.size + row.size..heading.size + 2 * row.size {
+  for at in top.size + row.size..top.size + 2 * row.size {
     for byte in "0123456789/:.,;-\" \r\nT".bytes {
       var damaged = copy text.bytes
       damaged[at] = byte
@@ -127,8 +123,7 @@ test "no byte of a row that's read by a pattern goes unchecked" {
 test "a pattern reads all of a town's ordinary rows, from one month into the next" {
   times = "04:13,04:23,05:42,06:12,12:03,15:29,18:17,19:31"
   first = "Ambon,WIT,2027-01-30,{times}\n"
-  names: List<Text> = ["town", "zone", "date"] + Prayer.all.map(prayer => "{prayer.name}")
-  columns = try Columns.find(names)
+  columns = try Columns.find(Heading.read(heading).names)
   var cells = List<Cell>(), batch = Rows()
   expect split(first.trim_suffix("\n"), ',', edit cells)
   pattern = try Pattern.of(first, cells, columns, (try columns.read(cells)).row)
@@ -139,7 +134,6 @@ test "a pattern reads all of a town's ordinary rows, from one month into the nex
 
 test "a row that fits a pattern is still refused if its time or date doesn't exist" {
   (good, bad) = each(("19:31", "24:00"), ("02-02", "02-29"), ("02-02", "02-00"), ("02-02", "13-02"))
-  heading = "town,zone,date,imsak,subuh,terbit,dhuha,dzuhur,ashar,maghrib,isya\n"
   row = "Ambon,WIT,2027-02-02,04:13,04:23,05:42,06:12,12:03,15:29,18:17,19:31\n"
   text = "{heading}{row.replace("02-02", "02-01")}{row.replace(good, bad)}{"\n".repeat(margin)}"
   expect scan_listings(text) is none

@@ -2,11 +2,12 @@
 // and compares all that they hold after each. The steps from CSV and through saved bytes are the
 // ones that no proof covers.
 
-import jadwal { Adjustments, ClockTime, Missing, Prayer, Refused, Schedule, Timetable, Zone }
+import jadwal { Adjustments, ClockTime, Missing, Refused, Schedule, Timetable, Zone }
 import random
 import ./helpers { usual_day }
 import ./plain { PlainTown }
-import ./spellings { as_imported, cell, respelled }
+import ./sheet_text { sheet_of }
+import ./spellings { as_imported, respelled }
 
 // Each town has two spellings, which are spaced in a new way each time that they're used.
 const names: List<Text> = ["Kota Bogor", "KOTA BOGOR", "Bogor", "bogor", "Bénoa", "BÉNOA"]
@@ -80,20 +81,6 @@ fn random_listing(edit rng: random.Rng) -> Listing {
   Listing { spelling, name: respelled(edit rng, names[spelling]), zone, days }
 }
 
-// A comma in a quoted cell keeps the quick reader from reading the sheet.
-fn sheet_of(listings: [Listing], is_slow: Bool) -> Text {
-  var text = "note,town,zone,date,imsak,subuh,terbit,dhuha,dzuhur,ashar,maghrib,isya\n"
-  for Listing { name, zone, days, .. } in listings {
-    for day in days {
-      times = Prayer.all.map(prayer => day.get(prayer)?.text() else "").join(",")
-      note = if is_slow { "\"a, b\"" } else { "" }
-      text.add("{note},{cell(name)},{zone},{day.date},{times}\n")
-    }
-  }
-
-  text
-}
-
 fn take_step(edit rng: random.Rng, edit timetable: Timetable, edit model: Model) {
   spelling = rng.below(names.size)
   name = respelled(edit rng, names[spelling])
@@ -110,7 +97,8 @@ fn take_step(edit rng: random.Rng, edit timetable: Timetable, edit model: Model)
     }
     2..=5 => {
       listings = List.filled_by(1 + rng.below(3), _ => random_listing(edit rng))
-      text = sheet_of(listings, rng.below(4) == 0)
+      rows = listings.flat_map(each => each.days.map(day => (each.name, each.zone, day)))
+      text = sheet_of(rows, is_slow: rng.below(4) == 0)
       trimmed = listings.map(each => Listing { ..each, name: as_imported(each.name) })
       if imported(model, trimmed) is some(after) {
         timetable.add_csv(text)

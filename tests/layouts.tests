@@ -5,9 +5,8 @@
 import csv
 import jadwal { ClockTime, Prayer, Schedule, Timetable }
 import random
+import ../src/test_basics { pick }
 import ./helpers { usual_day }
-
-fn pick<T: Copy>(edit rng: random.Rng, choices: [T]) -> T { choices[rng.below(choices.size)] }
 
 data Column { heading: Text, cells: List<Text> }
 

@@ -1,26 +1,15 @@
 // Whether a refused import is put down to the town's adjustments, or to what was published.
 
-import jadwal { Adjustments, Prayer, Refused, Schedule, Timetable }
+import jadwal { Adjustments, Refused, Schedule, Timetable }
 import ./fortnight { jakarta, stored }
 import ./helpers { clock, january, usual_day }
+import ./sheet_text { sheet_of }
 
 // Subuh is where an imsak would be, if Jakarta had one.
 fn with_early_subuh() -> Timetable {
   var timetable = stored(jakarta(without_imsak: List.filled_by(14, day => day + 1)))
   timetable.adjust("Jakarta", Adjustments { subuh: -10 })
   timetable
-}
-
-// The second note keeps the quick reader from reading the sheet.
-fn sheet_of(rows: [(Str, Schedule)]) -> Text {
-  note = each("", "\"a, b\"")
-  var text = "note,town,zone,date,imsak,subuh,terbit,dhuha,dzuhur,ashar,maghrib,isya\n"
-  for (town, day) in rows {
-    times = Prayer.all.map(prayer => day.get(prayer)?.text() else "").join(",")
-    text.add("{note},{town},WIB,{day.date},{times}\n")
-  }
-
-  text
 }
 
 fn blames_early_subuh(refused: Refused) -> Bool {
@@ -32,7 +21,10 @@ fn blames_early_subuh(refused: Refused) -> Bool {
 
 test "a good sheet isn't blamed for an adjustment, and is imported once that's changed" {
   var timetable = with_early_subuh()
-  sheet = sheet_of([("Bogor", usual_day(2)), ("Jakarta", usual_day(2))])
+  sheet = sheet_of(
+    [("Bogor", :wib, usual_day(2)), ("Jakarta", :wib, usual_day(2))],
+    is_slow: each(false, true),
+  )
   expect timetable.add_csv(sheet) fails Refused(refused) and blames_early_subuh(refused)
   expect timetable.add("JAKARTA", :wib, [usual_day(2)]) fails refused
     and blames_early_subuh(refused)
@@ -48,7 +40,10 @@ test "a good sheet isn't blamed for an adjustment, and is imported once that's c
 test "a faulty sheet is blamed, even if an adjustment doesn't fit an earlier date" {
   var timetable = with_early_subuh()
   faulty = Schedule { ..usual_day(3), ashar: clock("12:00") }
-  sheet = sheet_of([("Jakarta", usual_day(2)), ("Jakarta", faulty)])
+  sheet = sheet_of(
+    [("Jakarta", :wib, usual_day(2)), ("Jakarta", :wib, faulty)],
+    is_slow: each(false, true),
+  )
   expect timetable.add_csv(sheet) fails Refused(refused)
     and refused.reason == :out_of_order(january(3), :ashar)
     and refused.text() == "Jakarta: ashar on 2027-01-03 wouldn't be after the time before it"

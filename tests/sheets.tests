@@ -1,14 +1,14 @@
 import csv
 import jadwal { Refused, Schedule, Timetable }
+import ../src/test_basics { heading }
 import ./helpers { january, usual_day }
 
-const header = "town,zone,date,imsak,subuh,terbit,dhuha,dzuhur,ashar,maghrib,isya\n"
 const times = "04:09,04:19,05:38,06:08,12:00,15:26,18:14,19:29\n"
 
 test "a town's rows needn't be together" {
   var timetable = Timetable()
   timetable.add_csv(
-    "{header}Jakarta,WIB,2027-01-02,{times}Ambon,WIT,2027-01-01,{times}JAKARTA,wib,2027-01-01,{times}"
+    "{heading}Jakarta,WIB,2027-01-02,{times}Ambon,WIT,2027-01-01,{times}JAKARTA,wib,2027-01-01,{times}"
   )
   expect timetable.town_names() == ["Jakarta", "Ambon"]
   expect timetable.town("Ambon").zone == :wit
@@ -39,7 +39,7 @@ test "a bad cell is reported with its line and column" {
 
   row = "Jakarta,WIB,2027-01-02,{times}".replace(good, bad)
   var timetable = Timetable()
-  expect timetable.add_csv("{header}Jakarta,WIB,2027-01-01,{times}{row}") fails csv.RecordError {
+  expect timetable.add_csv("{heading}Jakarta,WIB,2027-01-01,{times}{row}") fails csv.RecordError {
     line: 3,
     column: reported,
     ..,
@@ -47,7 +47,7 @@ test "a bad cell is reported with its line and column" {
 }
 
 test "a bad row's line counts the blank lines and line breaks in the heading" {
-  text = "\n\"Iqamah\r\nsubuh\",{header}10,Jakarta,UTC,2027-01-01,{times}"
+  text = "\n\"Iqamah\r\nsubuh\",{heading}10,Jakarta,UTC,2027-01-01,{times}"
   var timetable = Timetable()
   expect timetable.add_csv(text) fails csv.RecordError { line: 4, column: "zone", .. }
 }
@@ -55,7 +55,7 @@ test "a bad row's line counts the blank lines and line breaks in the heading" {
 test "a misspelled heading doesn't lose a time silently" {
   var timetable = Timetable()
   expect timetable.add_csv(
-    "{header.replace("terbit", "terbti")}Jakarta,WIB,2027-01-01,{times}"
+    "{heading.replace("terbit", "terbti")}Jakarta,WIB,2027-01-01,{times}"
   ) fails csv.RecordError { column: "terbit", .. }
 }
 
@@ -74,14 +74,14 @@ test "one refused town keeps the whole file out" {
 
   var timetable = Timetable()
   expect timetable.add_csv(
-    "{header}Ambon,WIT,2027-01-01,{times}Jakarta,WIB,2027-01-01,{times}{row}"
+    "{heading}Ambon,WIT,2027-01-01,{times}Jakarta,WIB,2027-01-01,{times}{row}"
   ) fails Refused { town: "Jakarta", .. }
   expect timetable.town_names().is_empty()
 }
 
 test "a quoted name may hold the separator" {
   var timetable = Timetable()
-  timetable.add_csv("{header}\"Bogor, Kota\",WIB,2027-01-01,{times}")
+  timetable.add_csv("{heading}\"Bogor, Kota\",WIB,2027-01-01,{times}")
   expect timetable.town("Bogor, Kota").published(january(1)) == usual_day(1)
 }
 
@@ -89,20 +89,20 @@ test "the commas in a note don't hide a sheet's semicolons" {
   note = "\"Tahun Baru\nLibur, kantor tutup\""
   row = "Jakarta,WIB,2027-01-01,{times}".replace(",", ";")
   var timetable = Timetable()
-  timetable.add_csv("Hari, Tanggal;Ket;{header.replace(",", ";")}Jumat, 1 Jan;{note};{row}")
+  timetable.add_csv("Hari, Tanggal;Ket;{heading.replace(",", ";")}Jumat, 1 Jan;{note};{row}")
   expect timetable.town("Jakarta").published(january(1)) == usual_day(1)
 }
 
 test "a time that has two columns is refused, and neither is chosen" {
   var timetable = Timetable()
-  text = "duha,{header}06:20,Jakarta,WIB,2027-01-01,{times}"
+  text = "duha,{heading}06:20,Jakarta,WIB,2027-01-01,{times}"
   expect timetable.add_csv(text) fails csv.ParseError { .. }
 }
 
 test "columns that are ignored may share a heading" {
   others = each("Ket,Ket,", "No,NO,", " , ,")
   var timetable = Timetable()
-  timetable.add_csv("{others}{header}1,2,Jakarta,WIB,2027-01-01,{times}")
+  timetable.add_csv("{others}{heading}1,2,Jakarta,WIB,2027-01-01,{times}")
   expect timetable.town("Jakarta").published(january(1)) == usual_day(1)
 }
 
@@ -110,7 +110,7 @@ test "a sheet that's cut off partway through a row adds nothing" {
   row = "Jakarta,WIB,2027-01-02,{times}"
   for size in 1..row.size - 1 {
     var timetable = Timetable()
-    expect timetable.add_csv("{header}Jakarta,WIB,2027-01-01,{times}{row[..size]}") fails _
+    expect timetable.add_csv("{heading}Jakarta,WIB,2027-01-01,{times}{row[..size]}") fails _
     expect timetable.town_names().is_empty()
   }
 }

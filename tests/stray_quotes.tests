@@ -3,6 +3,7 @@
 import csv
 import jadwal { ClockTime, Prayer, Timetable }
 import random
+import ../src/test_basics { heading }
 import ./fortnight { jakarta, stored }
 import ./helpers { clock, january, usual_day }
 
@@ -17,9 +18,9 @@ fn times_on(day: Int) -> List<Text> {
 data Typed { rows: List<List<Text>> }
 
 fn noted_sheet(note_column: Size = 3) -> Typed {
-  var heading: List<Text> = ["town", "zone", "date"] + Prayer.all.map(prayer => "{prayer.name}")
-  heading.insert(note_column, "note")
-  var rows: List<List<Text>> = [heading]
+  var names = heading.trim_end().split(',').map(name => "{name}")
+  names.insert(note_column, "note")
+  var rows: List<List<Text>> = [names]
   for day in 1..=4 {
     var row: List<Text> = ["Jakarta", "WIB", "{january(day)}"] + times_on(day)
     row.insert(note_column, "x")

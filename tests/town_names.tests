@@ -4,10 +4,9 @@ import codec
 import csv
 import jadwal { Adjustments, Missing, Refused, Schedule, Timetable }
 import random
+import ../src/test_basics { heading }
 import ./helpers { clock, january, usual_day, wib }
 import ./spellings { as_imported, cell, invisibles, respelled, spaces }
-
-const header = "town,zone,date,imsak,subuh,terbit,dhuha,dzuhur,ashar,maghrib,isya\n"
 
 fn row(town: Str, day: Int = 1, maghrib: Str = "18:14", zone: Str = "WIB") -> Text {
   "{town},{zone},{january(day)},04:09,04:19,05:38,06:08,12:00,15:26,{maghrib},19:29\n"
@@ -15,7 +14,7 @@ fn row(town: Str, day: Int = 1, maghrib: Str = "18:14", zone: Str = "WIB") -> Te
 
 fn imported(rows: Str) -> Timetable {
   var timetable = Timetable()
-  timetable.add_csv(header + rows)
+  timetable.add_csv(heading + rows)
   timetable
 }
 
@@ -23,7 +22,7 @@ test "a correction that was copied from a web page reaches its town" {
   var timetable = imported(row("Kota Bogor"))
   timetable.adjust("Kota Bogor", Adjustments { maghrib: 2 })
   name = each("Kota\u{a0}Bogor", "Kota  Bogor", "Kota \u{200b}Bogor")
-  timetable.add_csv(header + row(name, maghrib: "18:17"))
+  timetable.add_csv(heading + row(name, maghrib: "18:17"))
   expect timetable.town_names() == ["Kota Bogor"]
 
   town = timetable.town("Kota Bogor")
@@ -43,7 +42,7 @@ test "one sheet's rows make one town, however they space its name" {
 }
 
 test "a sheet can't give a date two times by spacing a name in two ways" {
-  text = header + row("Kota Bogor") + row("Kota\u{202f}Bogor", maghrib: "18:17")
+  text = heading + row("Kota Bogor") + row("Kota\u{202f}Bogor", maghrib: "18:17")
   var timetable = Timetable()
   expect timetable.add_csv(text) fails Refused { reason: :conflicting_days(date), .. }
     and date == january(1)
@@ -52,7 +51,7 @@ test "a sheet can't give a date two times by spacing a name in two ways" {
 
 test "any kind of space names the same town, but no space or a hyphen doesn't" {
   var timetable = imported(row("Kota Bogor"))
-  expect timetable.add_csv(header + row("Kota\u{a0}Bogor", zone: "WITA")) fails Refused {
+  expect timetable.add_csv(heading + row("Kota\u{a0}Bogor", zone: "WITA")) fails Refused {
     reason: :conflicting_zones,
     ..,
   }
@@ -156,7 +155,7 @@ test "every day reaches its own town and no other, however they're spelled" (see
       day += 1
     }
 
-    timetable.add_csv(header + rows)
+    timetable.add_csv(heading + rows)
   }
 
   if rng.below(2) == 0 { timetable = Timetable.from_bytes(timetable.to_bytes()) }

@@ -1,27 +1,16 @@
 // Cases that go through several calls in a row, as an app would.
 
-import jadwal {
-  Adjustments, ChosenDays, Prayer, Refused, Reminder, Schedule, Timetable, Town, Zone,
-}
+import jadwal { Adjustments, ChosenDays, Refused, Reminder, Schedule, Timetable, Town }
 import ./fortnight { jakarta, rings, stored }
 import ./helpers { clock, january, usual_day, wib }
-
-fn sheet_of(rows: [(Str, Schedule)], zone: Zone = :wib) -> Text {
-  var text = "town,zone,date,imsak,subuh,terbit,dhuha,dzuhur,ashar,maghrib,isya\n"
-  for (town, day) in rows {
-    times = Prayer.all.map(prayer => day.get(prayer)?.text() else "").join(",")
-    text.add("{town},{zone},{day.date},{times}\n")
-  }
-
-  text
-}
+import ./sheet_text { sheet_of }
 
 test "a town that's removed and imported again keeps nothing of what it was" {
   var timetable = stored(jakarta())
   timetable.add("Bogor", :wib, [usual_day(1)])
   timetable.adjust("Jakarta", Adjustments { maghrib: 3 })
   timetable.remove("Jakarta")
-  timetable.add_csv(sheet_of([("JAKARTA", usual_day(2))], :wita))
+  timetable.add_csv(sheet_of([("JAKARTA", :wita, usual_day(2))]))
   expect timetable.town_names() == ["Bogor", "JAKARTA"]
 
   town = timetable.town("JAKARTA")
@@ -34,9 +23,15 @@ test "a sheet that two towns would refuse is refused for the first" {
   timetable.adjust("Jakarta", Adjustments { subuh: -10 })
   (good, faulty) = (usual_day(2), Schedule { ..usual_day(2), ashar: clock("12:00") })
 
-  expect timetable.add_csv(sheet_of([("Jakarta", good), ("Bogor", faulty)])) fails Refused(refused)
+  expect timetable.add_csv(sheet_of([
+    ("Jakarta", :wib, good),
+    ("Bogor", :wib, faulty),
+  ])) fails Refused(refused)
     and refused == Refused { town: "Jakarta", reason: :conflicting_adjustments(january(2), :subuh) }
-  expect timetable.add_csv(sheet_of([("Bogor", faulty), ("Jakarta", good)])) fails Refused(refused)
+  expect timetable.add_csv(sheet_of([
+    ("Bogor", :wib, faulty),
+    ("Jakarta", :wib, good),
+  ])) fails Refused(refused)
     and refused == Refused { town: "Bogor", reason: :out_of_order(january(2), :ashar) }
   expect timetable.town_names() == ["Jakarta"]
 }
@@ -47,12 +42,12 @@ test "an isya that's adjusted past midnight only clashes with the very next date
   expect timetable.town("Jakarta").schedule(january(14)).isya == clock("04:08+1")
 
   early = Schedule { ..usual_day(15), imsak: clock("04:08") }
-  expect timetable.add_csv(sheet_of([("Jakarta", early)])) fails Refused(refused)
+  expect timetable.add_csv(sheet_of([("Jakarta", :wib, early)])) fails Refused(refused)
     and refused.reason == :conflicting_adjustments(january(15), :imsak)
     and refused.town == "Jakarta"
 
   later = Schedule { ..early, date: january(16) }
-  timetable.add_csv(sheet_of([("Jakarta", later)]))
+  timetable.add_csv(sheet_of([("Jakarta", :wib, later)]))
   expect timetable.town("Jakarta").published(january(16)) == later
 }
 
@@ -63,7 +58,7 @@ test "a batch that stopped for a missing date goes on once that's imported" {
   expect first.alarms.map(alarm => alarm.at) == [wib(4, "04:19:00"), wib(4, "12:00:00")]
   expect first.missing == :date(january(6))
 
-  timetable.add_csv(sheet_of([("Jakarta", usual_day(6))]))
+  timetable.add_csv(sheet_of([("Jakarta", :wib, usual_day(6))]))
   second = timetable.town("Jakarta").batch(reminders, wib(4, "12:00:00"), 3)
   expect second.alarms.map(alarm => alarm.at)
     == [wib(5, "04:19:00"), wib(5, "12:00:00"), wib(6, "04:19:00")]
@@ -97,8 +92,11 @@ fn a_minute_later(day: Int) -> Schedule {
 
 test "a second sheet for a name replaces the dates that it shares with the first" {
   var timetable = Timetable()
-  timetable.add_csv(sheet_of([("Bogor", usual_day(1)), ("Bogor", usual_day(2))]))
-  timetable.add_csv(sheet_of([("Bogor", a_minute_later(2)), ("Bogor", a_minute_later(3))]))
+  timetable.add_csv(sheet_of([("Bogor", :wib, usual_day(1)), ("Bogor", :wib, usual_day(2))]))
+  timetable.add_csv(sheet_of([
+    ("Bogor", :wib, a_minute_later(2)),
+    ("Bogor", :wib, a_minute_later(3)),
+  ]))
   expect timetable.town_names() == ["Bogor"]
 
   town = timetable.town("Bogor")
