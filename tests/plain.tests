@@ -86,3 +86,32 @@ pub fn PlainDays.has(self, date: Date) -> Bool {
     and (@first else date) <= date <= (@last else date)
     and not @except.has(date)
 }
+
+// A reminder, and its days as the plain version has them.
+pub data PlainReminder { reminder: Reminder, days: PlainDays }
+
+pub fn PlainReminder.alarms(self, plain: PlainTown) -> List<Alarm> {
+  plain.alarms([@reminder]).filter(alarm => @days.has(alarm.event.date))
+}
+
+// The first of its days that's missing, and could have an alarm from `first` to `last`.
+pub fn PlainReminder.first_missing(self, plain: PlainTown, first: Moment, last: Moment) -> Date? {
+  lead = @reminder.before
+  plain.missing_between(first + lead, last + lead).filter(date => @days.has(date)).min()
+}
+
+// When it next rings, or could for a missing date that comes before that alarm's.
+fn PlainReminder.next_waking(self, plain: PlainTown, now: Moment) -> Moment? {
+  next = @alarms(plain).first_where(alarm => alarm.at > now)
+  missing = @first_missing(plain, now + 1us, now + 24h * 30) else return next?.at
+  if next is some(alarm) and alarm.event.date < missing { return alarm.at }
+
+  lead = @reminder.before
+  max((now + 1us + lead).round_up(1m), plain.start_of(missing)) - lead
+}
+
+// The earliest of the dates that the reminders need, by the time that one of them wakes.
+pub fn needed_soonest(plain: PlainTown, chosen: [PlainReminder], now: Moment) -> Date? {
+  soonest = try chosen.filter_map(each => each.next_waking(plain, now)).min()
+  chosen.filter_map(each => each.first_missing(plain, now + 1us, soonest)).min()
+}
