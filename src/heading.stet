@@ -19,8 +19,7 @@ data Heading {
 fn Heading.read(text: Str) -> Heading {
   separator = separator_of(text)
   var reader = csv.reader(text, separator)
-  _ = reader.next()
-  refuse_if_joined(reader, separator)
+  _ = next_row(edit reader, text, separator)
   names = reader.row.map(cell => name_of(cell))
   for column in column_names {
     count = names.count(name => name == column)
@@ -38,26 +37,28 @@ fn Heading.read(text: Str) -> Heading {
   }
 
   lines = reader.line + reader.row.join("").count("\n")
-  var rest = text
-  for _ in 0..lines { rest = cut_line(rest).1 }
-  Heading { separator, names, lines, rest }
+  Heading { separator, names, lines, rest: skip_lines(text, lines) }
 }
 
-// Returns the separator with which the heading has the most of our columns. The rows have no say,
+fn skip_lines(text: Str, count: Int) -> Str {
+  var rest = text
+  for _ in 0..count { rest = cut_line(rest).1 }
+  rest
+}
+
+// Returns the separator that fits the heading best, or the first of several. The rows have no say,
 // since an ignored cell may hold anything.
 fn separator_of(text: Str) -> csv.Separator {
-  var best: csv.Separator = ',', most = 0
-  for separator in separators {
-    var reader = csv.reader(text, separator)
-    _ = reader.next() catch _ { continue }
-    found = column_names.count(column => reader.row.any(cell => name_of(cell) == column))
-    if found > most { (best, most) = (separator, found) }
+  separators.max_by(separator => fit_of(separator, text)) else ','
+}
 
-    // A quote may have swallowed every name, which leaves only the joined cell to go by.
-    if most == 0 and may_be_joined(reader.row, separator) { best = separator }
-  }
-
-  best
+// Returns how many of our columns the heading has with this separator, and to settle a tie at none,
+// whether a quote may have swallowed them all.
+fn fit_of(separator: csv.Separator, text: Str) -> (Int, Bool) {
+  var reader = csv.reader(text, separator)
+  _ = reader.next() catch _ { return (0, false) }
+  found = column_names.count(column => reader.row.any(cell => name_of(cell) == column))
+  (found, found == 0 and may_be_joined(reader.row, separator))
 }
 
 // Spells the heading as lib/csv needs it, since that refuses any repeated name but an empty one. It

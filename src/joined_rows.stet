@@ -6,6 +6,23 @@ part of sheet
 // A whole row has at least this many.
 const separators_in_a_row = column_names.size - 1
 
+// Does what `reader.next()` does, for a reader of this text, but refuses a row that may be several.
+// The heading and the rows below it are all read by this.
+fn next_row(edit reader: csv.Reader, text: Str, separator: csv.Separator) -> Bool {
+  has_row = reader.next() catch problem {
+    // Quotes in two different columns join rows into one of the wrong length.
+    if problem.kind is :wrong_cell_count
+        and may_be_joined(whole_row(text, problem.line, separator), separator) {
+      fail joined_at(problem.line)
+    }
+
+    fail problem
+  }
+
+  if has_row and may_be_joined(reader.row, separator) { fail joined_at(reader.line) }
+  has_row
+}
+
 fn may_be_joined(row: [Text], separator: csv.Separator) -> Bool {
   row.any(cell => {
     (cell.has('\n') or cell.has('\r'))
@@ -13,17 +30,16 @@ fn may_be_joined(row: [Text], separator: csv.Separator) -> Bool {
   })
 }
 
-// Checks the row that a reader has just read.
-fn refuse_if_joined(reader: csv.Reader, separator: csv.Separator) fails csv.RecordError {
-  if may_be_joined(reader.row, separator) {
-    fail csv.RecordError { column: "", line: reader.line, message: "a quote may have joined rows" }
-  }
+fn joined_at(line: Int) -> csv.RecordError {
+  csv.RecordError { column: "", line, message: "a quote may have joined rows" }
 }
 
-// Checks the rows up to the one that begins on `line`, whatever their lengths.
-fn refuse_if_joined_by(line: Int, text: Str, separator: csv.Separator) fails csv.RecordError {
-  var reader = csv.reader(text, separator)
-  while (reader.next() catch _ { false }) and reader.line <= line {
-    refuse_if_joined(reader, separator)
-  }
+// Returns all the cells of the row that begins on this line, or no cells if it isn't valid CSV.
+// lib/csv stops reading a row once it's too long, and the joined cell may come after that.
+fn whole_row(text: Str, line: Int, separator: csv.Separator) -> List<Text> {
+  // The usual reader would skip a byte-order mark, which is part of a cell in any row but the
+  // first.
+  var reader = csv.reader_with_blank_lines(skip_lines(text, line - 1), separator)
+  _ = reader.next() catch _ { return [] }
+  reader.row
 }

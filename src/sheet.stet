@@ -33,44 +33,36 @@ data Row {
 
 Row is csv.Csv
 
+fn Row.schedule(self) -> Schedule {
+  Row { date, imsak, subuh, terbit, dhuha, dzuhur, ashar, maghrib, isya, .. } = self
+  Schedule { date, imsak, subuh, terbit, dhuha, dzuhur, ashar, maghrib, isya }
+}
+
 // Returns one listing for each town, however its rows are spread through the text.
 pub fn read_listings(text: Str) -> List<Listing> {
   heading = Heading.read(text)
   plain_text = heading.text() + heading.rest
-  var reader = csv.named_reader(plain_text, heading.separator)
-  var listings = List<Listing>(), positions = Map<NameKey, Size>()
-  loop {
-    has_row = reader.next() catch problem {
-      // Quotes in two different columns join rows into one of the wrong length.
-      if problem.kind is :wrong_cell_count {
-        refuse_if_joined_by(problem.line, plain_text, heading.separator)
-      }
-
-      fail problem
-    }
-
-    if not has_row { break }
-    refuse_if_joined(reader, heading.separator)
-    if reader.row.all(cell => cell.is_blank()) { continue }
-    Row { town, zone, date, imsak, subuh, terbit, dhuha, dzuhur, ashar, maghrib, isya } =
-      reader.decode<Row>(csv.RecordOptions { trim_cells: true })
-
-    position = positions.get_or_insert(NameKey(town), listings.size)
-    if position == listings.size { listings.push(Listing { name: town, zone }) }
-    edit listing = listings.get(position) else panic("each town has a listing")
-    if listing.zone != zone { fail Refused { town, reason: :conflicting_zones } }
-    listing.schedules.push(Schedule {
-      date,
-      imsak,
-      subuh,
-      terbit,
-      dhuha,
-      dzuhur,
-      ashar,
-      maghrib,
-      isya,
-    })
+  var reader = csv.named_reader(plain_text, heading.separator), listings = Listings {}
+  while next_row(edit reader, plain_text, heading.separator) {
+    if decode_row(reader) is some(row) { listings.add(row) }
   }
 
-  listings
+  take listings.all
+}
+
+// Returns none for a blank row.
+fn decode_row(reader: csv.Reader) -> Row? {
+  if reader.row.all(cell => cell.is_blank()) { return none }
+  reader.decode<Row>(csv.RecordOptions { trim_cells: true })
+}
+
+// Groups rows by town, in the order that the towns first come.
+data Listings { all: List<Listing> = [], positions: Map<NameKey, Size> = Map() }
+
+fn Listings.add(edit self, row: Row) fails Refused {
+  position = @positions.get_or_insert(NameKey(row.town), @all.size)
+  if position == @all.size { @all.push(Listing { name: row.town, zone: row.zone }) }
+  edit listing = @all.get(position) else panic("each town has a listing")
+  if listing.zone != row.zone { fail Refused { town: row.town, reason: :conflicting_zones } }
+  listing.schedules.push(row.schedule())
 }

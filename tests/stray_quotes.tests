@@ -110,6 +110,13 @@ test "a lone quote or a row of the wrong length is still refused for that" {
   expect timetable.add_csv(sheet.text()) fails csv.ParseError { kind, .. } and kind == fault
 }
 
+test "a row of the wrong length isn't blamed for a joined row that follows it" {
+  var sheet = noted_sheet(), timetable = Timetable()
+  sheet.rows[1] = [each("x", "\u{feff}")]
+  for day in 2..=3 { sheet.rows[day][3] = "\"" }
+  expect timetable.add_csv(sheet.text()) fails csv.ParseError { kind: :wrong_cell_count, line: 2 }
+}
+
 // This doesn't go by the rule about cells. It only asks that what's imported is what was typed.
 test "stray quotes anywhere never cost a row, or give a date another's times" (seed: u32) {
   var rng = random.new(seed)
