@@ -11,10 +11,10 @@ pub const first_day = 18_262
 pub const days = 1 << 14
 
 data Entry { year: u16, month: u8, day: u8 }
-  where year <= 9999 and 1 <= month <= 12 and 1 <= day <= last_day(year, month)
+  where year <= 9999 and 1 <= month <= 12 and 1 <= day <= days_in_month(year, month)
 
 // Unlike `time.days_in_month`, this lets the compiler drop its test of each Date that's made here.
-fn last_day(year: Int, month: Int) -> Int {
+fn days_in_month(year: Int, month: Int) -> Int {
   if month == 2 {
     if year % 4 == 0 and (year % 100 != 0 or year % 400 == 0) { 29 } else { 28 }
   } else if month == 4 or month == 6 or month == 9 or month == 11 {

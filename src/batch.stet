@@ -86,7 +86,7 @@ fn Town.search_again(self, edit quiet: [Int?], reminders: [Reminder], now: Momen
 
   for position, reminder in reminders {
     if quiet[position] is some(end) and end <= now.micros() {
-      quiet[position] = @quiet_until(reminder, now.micros() + 1)
+      quiet[position] = @quiet_until(reminder, now)
     }
   }
 }

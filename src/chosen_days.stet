@@ -4,8 +4,13 @@
 import bytes { Bytes }
 import time { Date, DayNumber }
 
-// The number of 9999-12-31, after which no day can be left out.
-const last_day = 2_932_896
+// The number of the day after 9999-12-31. From there on, no day can be stored or left out, so any
+// search for one ends within a week.
+pub const calendar_end = 2_932_897
+
+// A search starts at a day or a minute that's less than this far from 1970. Any Moment that's been
+// moved by any Duration is far nearer, and a day this far off still has a minute that fits an Int.
+pub const search_limit = 1 << 40
 
 pub type Weekday = monday | tuesday | wednesday | thursday | friday | saturday | sunday
 
@@ -89,9 +94,9 @@ internal spec fn ChosenDays.has_day(self, day: Int) -> Bool {
 
 // Returns the first of these days that's `start` or later, or none if they're over by then.
 internal fn ChosenDays.first_from(self, start: Int) -> Int? {
-  require start.abs() < 1 << 40
+  require start.abs() < search_limit
   claim if result is some(day) {
-    @has_day(day) and start <= day <= max(start, last_day + 1) + 6
+    @has_day(day) and start <= day <= max(start, calendar_end) + 6
   }
 
   claim every day: Int {
@@ -100,9 +105,9 @@ internal fn ChosenDays.first_from(self, start: Int) -> Int? {
 
   var day = max(start, @first else start)
   loop {
-    invariant start <= day <= max(start, last_day + 1) and day >= (@first else day)
+    invariant start <= day <= max(start, calendar_end) and day >= (@first else day)
     invariant every earlier: Int { not (start <= earlier < day and @has_day(earlier)) }
-    decreases last_day - day
+    decreases calendar_end - day
 
     day += try @wait_for_weekday(day)
     if @last is some(last) and day > last { return none }

@@ -36,7 +36,7 @@ fn joined_at(line: Int) -> csv.RecordError {
 
 // Returns all the cells of the row that begins on this line, or no cells if it isn't valid CSV.
 // lib/csv stops reading a row once it's too long, and the joined cell may come after that.
-fn whole_row(text: Str, line: Int, separator: csv.Separator) -> List<Text> {
+fn whole_row(text: Str, line: Size, separator: csv.Separator) -> List<Text> {
   // The usual reader would skip a byte-order mark, which is part of a cell in any row but the
   // first.
   var reader = csv.reader_with_blank_lines(skip_lines(text, line - 1), separator)

@@ -55,16 +55,16 @@ fn Town.next_alarms_given(self, quiet: [Int?], reminders: [Reminder], now: Momen
 inline fn Town.each_quiet_until(self, reminders: [Reminder], now: Moment) -> List<Int?> {
   claim @are_quiet_until(result, reminders, now.micros() + 1)
 
-  reminders.map(reminder => @quiet_until(reminder, now.micros() + 1))
+  reminders.map(reminder => @quiet_until(reminder, now))
 }
 
-// Returns the first instant, at or after `from`, at which a reminder rings or could ring for a
-// missing date, or none if it never will. A missing date only counts once the reminder's earlier
-// dates have rung, so where times cross midnight, it can be needed a little before that instant.
-fn Town.quiet_until(self, reminder: Reminder, from: Instant) -> Int? {
-  require from.abs() <= (1 << 59) + 1
-  claim @is_quiet_until(result, reminder, from)
+// Returns the first instant after `now` at which a reminder rings or could ring for a missing date,
+// or none if it never will. A missing date only counts once the reminder's earlier dates have rung.
+// So where times cross midnight, that date can be needed a little before the instant returned.
+fn Town.quiet_until(self, reminder: Reminder, now: Moment) -> Int? {
+  claim @is_quiet_until(result, reminder, now.micros() + 1)
 
+  from = now.micros() + 1
   start = @first_minute_from(from + reminder.before.micros())
   found = try @first_possible_minute(reminder, start)
   spec quiet = @midnight(0) + 60_000_000 * found - reminder.before.micros()
@@ -83,15 +83,19 @@ fn Town.quiet_until(self, reminder: Reminder, from: Instant) -> Int? {
 // is missing and could have. Returns that time, or for a missing day the soonest that it could be.
 // Returns none if the reminder's days run out first.
 fn Town.first_possible_minute(self, reminder: Reminder, start: Int) -> Int? {
-  require start.abs() < 1 << 40
-  claim if result is some(found) { start <= found <= max(start + 14 * 1440, 1 << 32) }
+  require start.abs() < search_limit
   claim @is_first_possible_minute(result, reminder, start)
+
+  // Past the calendar, every day is missing and none is left out, so it stops within a week there.
+  claim if result is some(found) {
+    start <= found <= max(start, calendar_end * minutes_per_day) + 7 * minutes_per_day
+  }
 
   var next = @first_day_reaching(start)
   while reminder.first_day_from(next) is some(day) {
-    invariant @first_day_reaching(start) <= next <= max(@first_day_reaching(start), 2_932_897)
+    invariant @first_day_reaching(start) <= next <= max(@first_day_reaching(start), calendar_end)
     invariant @has_nothing_before(next, reminder, start)
-    decreases (1 << 32) - next
+    decreases calendar_end - next
 
     index = @calendar.position(day) else return max(start, day * minutes_per_day + @reach.first)
     if @times.minute_in(index, Int(reminder.prayer)) is some(minute)

@@ -68,13 +68,13 @@ fn Pattern.free_digits(edit self, cell: Cell) {
 }
 
 // Adds each row at the start of `text` that fits, and returns how many bytes those took.
-simd fn Pattern.read_rows(self, text: [u8], edit batch: Rows) -> Size {
+simd fn Pattern.read_rows(self, text: [u8], edit rows: Rows) -> Size {
   var at: Size = 0, month = Month {}
   while at + margin <= text.size {
     line = text[at..at + margin]
     if not @fits(line) { break }
     row = @times_in(line) else break
-    batch.push(month.day_in(line[@date_at..Int(@date_at) + 10]) else break, row)
+    rows.push(month.day_in(line[@date_at..Int(@date_at) + 10]) else break, row)
     at += @size
   }
 

@@ -1,9 +1,6 @@
-// Works out when reminders are due. Instants here are microseconds since 1970, since arithmetic on
-// Moments is clamped at the ends of their range, which could hide a date that's missing.
+// Reminders, and the alarms that they have in a window of time.
 
 part of town
-
-const micros_per_minute = 60_000_000
 
 // Asks for an alarm some time before a prayer, on each of its days, or daily if none are chosen. If
 // `before` is negative, it comes after. The date that counts is that of the prayer's schedule, and
@@ -32,7 +29,7 @@ pub Alarm is Bytes
 
 // Returns the first of a reminder's days that's `start` or later, unless they're over by then.
 inline fn Reminder.first_day_from(self, start: Int) -> Int? {
-  require start.abs() < 1 << 40
+  require start.abs() < search_limit
 
   if @days is some(days) { days.first_from(start) } else { start }
 }
@@ -61,9 +58,6 @@ pub fn Town.alarms(self, reminders: [Reminder], from: Moment, until: Moment) -> 
   alarms.sort_by(alarm => alarm.at)
   alarms
 }
-
-// Wide enough for any Moment that's been moved by any Duration.
-type Instant = Int where -(1 << 61) <= it <= 1 << 61
 
 // What the search of a window has found so far. It goes on after one reminder has failed, so that
 // what's reported doesn't depend on their order.
@@ -102,7 +96,7 @@ inline fn Town.search_window(
   end_day = min((end - @reach.first).ceil_div(minutes_per_day), known_gap else Int.max_value())
   var next = @first_day_reaching(start)
   while reminder.first_day_from(next) is some(day) and day < end_day {
-    invariant @first_day_reaching(start) <= next <= max(@first_day_reaching(start), 2_932_897)
+    invariant @first_day_reaching(start) <= next <= max(@first_day_reaching(start), calendar_end)
     invariant found.missing_day == known_gap
     invariant if found.is_too_far != (old found).is_too_far {
       found.is_too_far and @rings_too_far(reminder, from, until)
@@ -153,9 +147,4 @@ inline fn Town.search_window(
       }
     }
   }
-}
-
-// Returns the first local minute that begins at an instant or after it.
-fn Town.first_minute_from(self, micros: Int) -> Int {
-  micros.ceil_div(micros_per_minute) + @zone.minutes_from_utc()
 }

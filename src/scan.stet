@@ -29,13 +29,13 @@ pub fn scan_listings(text: Str) -> List<PackedListing>? {
 
     record = try columns.read(cells)
     if not drafts.turn_to(record.town, record.zone) { return none }
-    drafts.batch.push(record.date.day_number(), record.row)
+    drafts.pending.push(record.date.day_number(), record.row)
 
     // A pattern isn't worth making unless the next row is for the same town.
     town = try cells.get(columns.town)
     if rest.bytes.slice(town.start, town.start + town.text.size) == town.text.bytes
         and Pattern.of(whole_line, cells, columns, record.row) is some(pattern) {
-      rest = try rest.slice(pattern.read_rows(rest, edit drafts.batch), rest.size)
+      rest = try rest.slice(pattern.read_rows(rest, edit drafts.pending), rest.size)
     }
   }
 
@@ -107,35 +107,35 @@ fn Columns.read(self, cells: [Cell]) -> Record? {
 // A town's first group of rows is packed as soon as it ends, since it's usually the only one.
 data Draft { name: Text, zone: Zone, first: Edition? = none, others: Rows = Rows() }
 
-// `batch` has the rows that have been read since the town last changed.
-type Drafts { by_key: Map<NameKey, Draft> = Map(), current: Size? = none, batch: Rows = Rows() }
+// `pending` has the rows that have been read since the town last changed.
+type Drafts { by_key: Map<NameKey, Draft> = Map(), current: Size? = none, pending: Rows = Rows() }
   where (current else -1) < by_key.size
 
 fn Drafts.new() -> Drafts { Drafts {} }
 
-// Makes `batch` the place for this town's rows. Returns false if the town has another zone, or the
-// last town's rows conflict.
+// Makes `pending` the place for this town's rows. Returns false if the town has another zone, or
+// the last town's rows conflict.
 fn Drafts.turn_to(edit self, name: Str, zone: Zone) -> Bool {
   position = @by_key.position_or_insert(NameKey(name), Draft { name, zone })
-  if @current != position and not @end_batch() { return false }
+  if @current != position and not @file_pending() { return false }
   @current = position
   @by_key.value_at(position).zone == zone
 }
 
-fn Drafts.end_batch(edit self) -> Bool {
+fn Drafts.file_pending(edit self) -> Bool {
   edit draft = @by_key.value_at(@current else return true)
   if draft.first is none {
-    draft.first = @batch.pack() else return false
+    draft.first = @pending.pack() else return false
   } else {
-    draft.others.extend(@batch)
+    draft.others.extend(@pending)
   }
 
-  @batch.clear()
+  @pending.clear()
   true
 }
 
 fn Drafts.finish(take self) -> List<PackedListing>? {
-  if not @end_batch() { return none }
+  if not @file_pending() { return none }
 
   var listings = List<PackedListing>()
   for (_, draft) in take @by_key.into_list() {

@@ -124,12 +124,12 @@ test "a pattern reads all of a town's ordinary rows, from one month into the nex
   times = "04:13,04:23,05:42,06:12,12:03,15:29,18:17,19:31"
   first = "Ambon,WIT,2027-01-30,{times}\n"
   columns = try Columns.find(Heading.read(heading).names)
-  var cells = List<Cell>(), batch = Rows()
+  var cells = List<Cell>(), scanned = Rows()
   expect split(first.trim_suffix("\n"), ',', edit cells)
   pattern = try Pattern.of(first, cells, columns, (try columns.read(cells)).row)
 
   rows = "Ambon,WIT,2027-01-31,{times}\nAmbon,WIT,2027-02-01,{times.replace("19:31", "23:59")}\n"
-  expect pattern.read_rows("{rows}{"\n".repeat(margin)}", edit batch) == rows.size
+  expect pattern.read_rows("{rows}{"\n".repeat(margin)}", edit scanned) == rows.size
 }
 
 test "a row that fits a pattern is still refused if its time or date doesn't exist" {

@@ -1,6 +1,6 @@
 // One town's timetable, by date.
 
-part upcoming, reminders, next_alarms, batch, reminder_check, stretch, town_bytes
+part town_clock, upcoming, reminders, next_alarms, batch, reminder_check, stretch, town_bytes
 
 // What the claims are stated in, and the lemmas for their proofs.
 part terms/times, terms/changes, terms/countdown, terms/windows, terms/next_alarms, terms/batches
@@ -10,7 +10,7 @@ import bytes { Bytes }
 import time { Date, DayNumber }
 import ./almanac { date_of }
 import ./calendar { Calendar }
-import ./chosen_days { ChosenDays }
+import ./chosen_days { ChosenDays, calendar_end, search_limit }
 import ./edition { Edition }
 import ./lanes
 import ./order
@@ -232,6 +232,9 @@ pub fn Town.published(self, date: Date) -> Schedule fails Missing {
   index = @calendar.position(date.day_number()) else fail :date(date)
   to_schedule(date, lane => @times.days.published(index, lane))
 }
+
+// How many days the town has.
+internal fn Town.size(self) -> Size { @calendar.size }
 
 // Lists the dates that the town has, in order.
 pub fn Town.dates(self) -> List<Date> {

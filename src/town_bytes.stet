@@ -53,11 +53,11 @@ inline fn check_saved(take saved: SavedTown, survey: Survey?) -> Town? {
 
   // This is why plain days needn't have each published time compared.
   proof if is_plain { order.follows_from_each_day(calendar, days, unadjusted) }
-  if not is_plain and not could_be_published(calendar, days) { return none }
+  if not is_plain and not has_five_prayers_in_order(calendar, days) { return none }
   assemble(name, zone, calendar, days, survey, shifts) catch _ { return none }
 }
 
-fn could_be_published(calendar: Calendar, days: Days) -> Bool {
+fn has_five_prayers_in_order(calendar: Calendar, days: Days) -> Bool {
   require calendar.size == days.size()
   claim if result { order.is_kept(calendar, days, unadjusted) }
 
@@ -67,6 +67,3 @@ fn could_be_published(calendar: Calendar, days: Days) -> Bool {
 
   has_five_prayers and order.first_misplaced(calendar, days, unadjusted) is none
 }
-
-// How many days the town has.
-internal fn Town.size(self) -> Size { @calendar.size }

@@ -1,4 +1,4 @@
-// Finds what comes next. Here a *local minute* counts from the start of 1970 on the town's clock.
+// Finds what comes next.
 
 part of town
 
@@ -55,17 +55,6 @@ pub fn Town.date_at(self, moment: Moment) -> Date fails Missing {
   claim if succeeds { result.day_number() == today } else { DayNumber.of(today) is none }
 
   date_of(@local_minute(moment).floor_div(minutes_per_day))
-}
-
-inline fn Town.local_minute(self, moment: Moment) -> Int {
-  moment.micros().floor_div(micros_per_minute) + @zone.minutes_from_utc()
-}
-
-fn Zone.minutes_from_utc(self) -> Int { 60 * Int(@hours_from_utc) }
-
-// Returns the first day that could have a time at this local minute or later.
-inline fn Town.first_day_reaching(self, minute: Int) -> Int {
-  (minute - @reach.last).ceil_div(minutes_per_day)
 }
 
 inline fn Town.index_of(self, day: Int) -> Size {

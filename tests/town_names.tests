@@ -140,10 +140,10 @@ test "every day reaches its own town and no other, however they're spelled" (see
   // Each day is for one town. They come one at a time, or in sheets of any size.
   owners = List.filled_by(24, _ => rng.below(towns.size))
   var timetable = Timetable(), first_names = Map<Int, Text>(), day = 0
-  for batch in owners.chunks([1, 3, 24][rng.below(3)]) {
+  for group in owners.chunks([1, 3, 24][rng.below(3)]) {
     is_sheet = rng.below(4) > 0
     var rows = ""
-    for town in batch {
+    for town in group {
       name = spelling_of(town, edit rng)
       _ = first_names.get_or_insert(town, if is_sheet { as_imported(name) } else { name })
       if is_sheet {

@@ -59,6 +59,7 @@ spec fn Town.are_quiet_until(self, ends: [Int?], reminders: [Reminder], from: In
 
 // Whether a reminder has no alarm from `from` up to `end`, and then has one or needs a missing
 // date. It can only need one sooner by as much as two dates overlap. With no end, it's finished.
+// An end is always far enough inside an Instant's range for a window to close just after it.
 spec fn Town.is_quiet_until(self, end: Int?, reminder: Reminder, from: Int) -> Bool {
   until = end else return @is_finished(reminder, from)
   from <= until < 1 << 61

@@ -40,6 +40,7 @@ spec fn Town.has_event(self, event: Event) -> Bool {
     and @instant(day, event.prayer) == event.at.micros()
 }
 
+// Whether an instant is in a Moment's range, which is about 18,000 years either side of 1970.
 spec fn is_moment(instant: Int) -> Bool { -(1 << 59) <= instant <= 1 << 59 }
 
 // Whether a failure names this day, or says that it has no date.
