@@ -25,19 +25,24 @@
 - At the very instant of a time, the next time is the one after it. Imsak, terbit and dhuha count as next times where they're published.
 
 ### Reminders
+- Alarms that share a moment keep the order of their reminders.
 - A reminder with no days never rings, and isn't an error. One with no last date is never over, unless it has no weekdays.
-- A reminder that's listed twice rings twice.
+- A batch with a limit of zero or less is empty. One that has reached its limit reports nothing.
+- A batch costs as much as the alarms that there are, however large its limit is.
+- The check never fails. Its lists are earliest first, with no repeats.
 
 ### Missing dates
 - A missing date is taken to have times anywhere in its *span*, which runs from its midnight to the next, or as far beyond those as any of the town's stored times go. So if isya is adjusted to 23:59 on the stored dates, a countdown at 00:00 doesn't report a missing yesterday, whose isya might have come at 00:01.
 - The countdown goes through the dates in order, from the first whose span isn't over. It stops at the first stored time that's still to come, or reports a missing date that it meets before that. It never jumps a gap.
-- A window of alarms needs a missing date if that's one of a reminder's days, and a time in its span would have the alarm in the window. It reports the earliest that it needs, where a date before the year 0 is the earliest and one after 9999 the latest. Any of them is reported before an alarm that's too far off to be a Moment.
+- A window of alarms needs a missing date if that's one of a reminder's days, and a time in its span would have the alarm in the window. It reports the earliest that it needs, where a date before the year 0 is the earliest and one after 9999 the latest. Any of them is reported before an alarm that's too far off to be a Moment. That alarm, and a date outside those years, are reported as `:outside_calendar`.
 - The next alarms and a batch report what a window would, up to and including the first moment at which any reminder rings, or could ring for a missing date with none of its alarms for earlier dates still to come.
 
 ### Imports
-- One import may repeat a date only with the same times. A later import replaces that date, and keeps the town's other dates and its adjustments.
+- One import may repeat a date only with the same times. A later import replaces that date.
+- If a town's published times would be out of order anywhere, the reason is `:out_of_order`, as it is for a refused adjustment.
 - A later import is refused if it gives a town another zone, so remove the town first. A refusal names one town, so a sheet that's refused for one town's adjustments may still be faulty for a later town.
 - A sheet with a heading and no rows adds nothing, and isn't an error. A text without that heading is refused, even if it's empty. So is a sheet with two of any of its eleven columns. Other columns may share a heading.
-- A sheet needn't end with a line break. In rule 14, a line break is an LF or a CR, even a lone one.
-- Case in a name is ignored by Unicode's full folding, so ß matches ss, and the ligature ﬁ matches fi.
+- A sheet's separator is whichever its heading uses, and it needn't end with a line break.
+- Rule 14 covers the heading and ignored columns too, and a line break there is an LF or a CR, even a lone one. The refusal is a `csv.RecordError` with no column, on the line where the cell's row begins.
+- A town keeps the spelling that it was first given. Case in a name is ignored by Unicode's full folding, so ß matches ss, and the ligature ﬁ matches fi.
 - Only a sheet refuses a blank name. `add` and saved bytes may have one, and all blank names are one town.

@@ -1,6 +1,7 @@
 #!/bin/sh
-# Runs an app that was written before reminders had days. It adds jadwal as a user would, since what
-# an app may print of a package's records is narrower than what the tests here may.
+# Runs an app that was written before reminders had days, and then README.md's first program. It
+# adds jadwal as a user would, since what an app may print of a package's records is narrower than
+# what the tests here may.
 set -eu
 
 app=$(mktemp -d)
@@ -15,7 +16,7 @@ for file in "$app"/library/*.stet "$app"/library/src/*.stet; do
   mv "$app/stripped" "$file"
 done
 
-cp package.stet "$app/app"
+cp package.stet README.md "$app/app"
 cd "$app/app"
 
 cat > src/main.stet <<'END'
@@ -50,3 +51,10 @@ diff - printed <<'END'
 Reminder { prayer: subuh, before: 300s }
 Alarm { at: 2026-12-31T21:14:00.000Z, reminder: Reminder { prayer: subuh, before: 300s }, event: Event { prayer: subuh, date: 2027-01-01, time: 04:19, at: 2026-12-31T21:19:00.000Z } }
 END
+
+# Prints README.md's first block in this language.
+block() { sed -n "/^\`\`\`$1\$/,\$p" README.md | sed '1d; /^```$/,$d'; }
+
+block stet > src/first.stet
+stet run src/first.stet > printed
+block text | diff - printed

@@ -7,7 +7,7 @@ trap 'rm -rf "$app"' EXIT
 mkdir "$app/phone"
 cp -r jadwal.stet package.stet src "$app"
 cp tests/fortnight.tests tests/helpers.tests "$app/phone"
-sed -n '/^\*\*To fill a phone/,/^```$/p' README.md \
+sed -n '/^## Filling a phone/,/^```$/p' README.md \
   | sed '1,/^```stet$/d; $d; s|local/jadwal|jadwal|' > "$app/phone/phone.stet"
 cd "$app"
 
@@ -73,6 +73,16 @@ test "after maghrib is adjusted, only its new time rings" {
   app.handle_change()
   expect app.held == List.filled_by(14, day => wib(day + 1, "18:17:00"))
   expect app.report == "get a newer timetable: the timetable has no times for 2027-01-15"
+}
+
+// This is one of README.md's limits.
+test "a prayer that's adjusted later just after it rang rings again" {
+  var app = App(jakarta(), [Reminder { prayer: :maghrib }], wib(1, "18:00:00"))
+  expect app.held.first() == wib(1, "18:14:00")
+  app.wait(15m)
+  app.town.adjust(Adjustments { maghrib: 3 })
+  app.handle_change()
+  expect app.held.first() == wib(1, "18:17:00")
 }
 
 // It stands for another town, or for the same one after a correction.
