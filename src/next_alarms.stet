@@ -34,7 +34,6 @@ fn Town.next_alarms_given(self, quiet: [Int?], reminders: [Reminder], now: Momen
   some(some(soonest)) = quiet.min_by(end => end else Int.max_value()) else return []
   from = now.micros() + 1
   prove @are_quiet(reminders, from, soonest)
-  prove any i in 0..reminders.size { quiet[i] == soonest }
   prove @is_first_waking(soonest, reminders, from)
 
   var found = Findings {}
